@@ -1,0 +1,59 @@
+// Spelled pitches, and how an interval moves them.
+import ./intervals { Interval }
+
+// `semitones` is how far a letter is above C, and `fifths` is its place in the circle of fifths.
+pub table Letter | text: Str | semitones: Int | fifths: Int {
+  c              | "C"       | 0              | 0
+  d              | "D"       | 2              | 2
+  e              | "E"       | 4              | 4
+  f              | "F"       | 5              | -1
+  g              | "G"       | 7              | 1
+  a              | "A"       | 9              | 3
+  b              | "B"       | 11             | 5
+}
+
+// A note's name without its octave. Flats count as negative sharps. They don't stop at two, since
+// respelling a triple sharp would lose the way back to the original.
+pub data Spelling { letter: Letter, sharps: Int = 0 }
+
+// C4 is middle C. The octave goes with the letter, so B#3 sounds as C4.
+pub data Pitch { spelling: Spelling, octave: Int }
+
+pub Spelling is Shown {
+  fn text(self) -> Text {
+    signs = if @sharps < 0 { "b".repeat(-@sharps) } else { "#".repeat(@sharps) }
+    "{@letter.text}{signs}"
+  }
+}
+
+pub Pitch is Shown {
+  fn text(self) -> Text { "{@spelling}{@octave}" }
+}
+
+// Returns the MIDI number, which is 60 for middle C.
+pub fn Pitch.sound(self) -> Int {
+  12 * (@octave + 1) + @spelling.letter.semitones + @spelling.sharps
+}
+
+// Counts lines and spaces up from C0.
+pub fn Pitch.staff_position(self) -> Int { 7 * @octave + Int(@spelling.letter) }
+
+// The interval's letters choose the line or space, and sharps or flats make up its semitones.
+pub fn Pitch.moved(self, interval: Interval) -> Pitch {
+  claim result.sound() == @sound() + interval.semitones
+  claim result.staff_position() == @staff_position() + interval.letters
+
+  position = @staff_position() + interval.letters
+  letter = Letter.all[position.floor_mod(7)]
+  natural = Pitch { spelling: Spelling { letter }, octave: position.floor_div(7) }
+  sharps = @sound() + interval.semitones - natural.sound()
+  Pitch { ..natural, spelling: Spelling { letter, sharps } }
+}
+
+pub fn Spelling.moved(self, interval: Interval) -> Spelling {
+  Pitch { spelling: self, octave: 0 }.moved(interval).spelling
+}
+
+pub proof fn moving_back_restores_a_pitch(pitch: Pitch, interval: Interval) {
+  claim pitch.moved(interval).moved(interval.reversed()) == pitch
+}
