@@ -10,3 +10,54 @@ pub fn pitch_of(name: Str) -> Pitch {
   octave = name[1..].trim_chars(ascii_set("#b")).to_int() else panic("not an octave")
   Pitch { spelling: Spelling { letter, sharps: name.count("#") - name.count("b") }, octave }
 }
+
+// The steps of a generated note list. They use few octaves and signs, so that notes often meet on
+// one line of the staff.
+pub type FewSharps = Int where -2 <= it <= 2
+pub type MiddleOctave = Int where 3 <= it <= 4
+pub data NoteName { letter: Letter, sharps: FewSharps }
+
+pub type Marking =
+  | barline
+  | comment
+  | chord(root: NoteName, bass: NoteName?)
+  | key(tonic: NoteName, is_minor: Bool)
+
+pub type Step =
+  | note(NoteName, MiddleOctave)
+  | tie(NoteName, MiddleOctave, across: List<Marking>)
+  | marking(Marking)
+  | rest
+  | new_part
+
+NoteName is Shown {
+  fn text(self) -> Text { "{@letter.text}{["bb", "b", "", "#", "##"][@sharps + 2]}" }
+}
+
+Marking is Shown {
+  fn text(self) -> Text {
+    match self {
+      :barline => "|\n"
+      :comment => "% not a note: C#4/4\r\n"
+      :chord(root, none) => "[{root}m7b5] "
+      :chord(root, some(bass)) => "[{root}/{bass}] "
+      :key(tonic, is_minor) => "\nkey {tonic}{if is_minor { "m" } else { "" }}\n"
+    }
+  }
+}
+
+pub fn note_list(steps: [Step]) -> Text {
+  var text = "part Violin\nrange G3 E7\nkey Dm\n"
+  for step in steps {
+    text.add(match step {
+      :note(name, octave) => "{name}{octave}/8. "
+      :tie(name, octave, across) =>
+        "{name}{octave}/4~ {across.map(marking => "{marking}").join("")}{name}{octave}/2 "
+      :marking(marking) => "{marking}"
+      :rest => "r/4\t"
+      :new_part => "\npart Bandoneón\nkey E\n"
+    })
+  }
+
+  text
+}

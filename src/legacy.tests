@@ -1,0 +1,57 @@
+// These tests call the real Python.
+import ./helpers { Step, note_list, pitch_of }
+import ./keys { Tonality }
+import ./pitches { Spelling }
+import ./scores { Chord, InstrumentRange, Note }
+
+test "each kind of symbol comes through" {
+  text = "part Violin  I\nrange G3 E7\nkey Bbm\n[Bb6/9/F#] Bbb4/8.~ |\nBbb4/16 r/4"
+  [part] = Legacy.read_score(text).parts else panic("expected one part")
+  b_flat = Spelling { letter: :b, sharps: -1 }
+  expect part.name == "Violin I"
+  expect part.range == InstrumentRange { lowest: pitch_of("G3"), highest: pitch_of("E7") }
+  expect part.items.map(item => item.line) == [3, 4, 4, 4, 5, 5]
+  expect part.items.map(item => item.symbol) == [
+    :key(Tonality { tonic: b_flat, is_minor: true }),
+    :chord(Chord { root: b_flat, quality: "6/9", bass: Spelling { letter: :f, sharps: 1 } }),
+    :note(Note { pitch: pitch_of("Bbb4"), length: "8.", is_tied: true }),
+    :barline,
+    :note(Note { pitch: pitch_of("Bbb4"), length: "16", is_tied: false }),
+    :rest("4"),
+  ]
+}
+
+test "a score prints exactly as it was written" (steps: List<Step>, has_byte_order_mark: Bool) {
+  text = (if has_byte_order_mark { "\u{feff}" } else { "" }) + note_list(steps)
+  expect "{Legacy.read_score(text)}" == text
+}
+
+test "the old transposition spells everything with sharps" {
+  expect "{Legacy.transpose("part A\nkey C\n[F/C] C4/4 F4/4 B4/4", 3)}"
+    == "part A\nkey D#\n[G#/D#] D#4/4 G#4/4 D5/4"
+}
+
+test "a mistake is reported with its line" {
+  for (text, line, reason) in [
+    ("% empty", 1, "there are no parts"),
+    ("\nkey C", 2, "expected a part first, as in 'part Violin'"),
+    ("part", 1, "the part needs a name"),
+    ("part A\r\nC4/4", 2, "expected a key before the music, as in 'key Dm'"),
+    ("part A\nkey D minor", 2, "expected one key, as in 'key Bb' or 'key F#m'"),
+    ("part A\nrange G3", 2, "expected the lowest and highest notes, as in 'range G3 E7'"),
+    ("part A\nrange E7 G3", 2, "the range's lowest note has to come first"),
+    ("part A\nrange G3 E7\nrange G3 E6", 3, "the part already has a range"),
+    ("part A\nkey C\nG#9/4", 3, "G#9 isn't between C-1 and G9"),
+    ("part A\nkey C\nC4/4~\nD4/4", 3, "C4/4~ isn't followed by the same pitch"),
+    ("part A\nkey C\nC4/4~ r/4 C4/4", 3, "C4/4~ isn't followed by the same pitch"),
+    ("part A\nkey C\nC4/4~\npart B\nkey C\nC4/4", 3, "C4/4~ isn't followed by the same pitch"),
+    ("part A\nkey C\nC4/4~", 3, "C4/4~ isn't followed by the same pitch"),
+  ] {
+    expect Legacy.read_score(text) fails Mistake { line, reason }
+  }
+}
+
+test "a word that might be misread is refused" {
+  word = each("H4/4", "C4", "C04/4", "C#b4/4", "r/4~", "[Do7]", "[Fam]", "[B♭]", "[C/e]", "[C#b5]")
+  expect Legacy.read_score("part A\nkey C\n{word}") fails Mistake { line: 3, .. }
+}

@@ -1,0 +1,53 @@
+// A note list as the old reader understands it. Each type prints as it's written in the file.
+import ./keys { Tonality }
+import ./pitches { Pitch, Spelling }
+
+// `is_tied` joins this note to the next one. Lengths never change, so they stay as text.
+pub data Note { pitch: Pitch, length: Text, is_tied: Bool }
+pub data Chord { root: Spelling, quality: Text, bass: Spelling? }
+pub type Symbol = note(Note) | rest(length: Text) | chord(Chord) | key(Tonality) | barline
+
+// `before` is all the text since the last symbol: spaces, comments and headings.
+pub data Item { line: Int, before: Text, symbol: Symbol }
+
+pub data InstrumentRange { lowest: Pitch, highest: Pitch }
+pub data Part { name: Text, range: InstrumentRange?, items: List<Item> }
+
+// `ending` is the text after the last symbol.
+pub data Score { parts: List<Part>, ending: Text }
+
+// Something in a note list that the arranger has to mend.
+pub data Mistake { line: Int, reason: Text }
+
+pub Note is Shown {
+  fn text(self) -> Text { "{@pitch}/{@length}{if @is_tied { "~" } else { "" }}" }
+}
+
+pub Chord is Shown {
+  fn text(self) -> Text {
+    if @bass is some(bass) { "[{@root}{@quality}/{bass}]" } else { "[{@root}{@quality}]" }
+  }
+}
+
+pub Symbol is Shown {
+  fn text(self) -> Text {
+    match self {
+      :note(note) => "{note}"
+      :rest(length) => "r/{length}"
+      :chord(chord) => "{chord}"
+      :key(key) => "{key}"
+      :barline => "|"
+    }
+  }
+}
+
+pub Score is Shown {
+  fn text(self) -> Text {
+    var text = ""
+    for part in @parts {
+      for item in part.items { text.add("{item.before}{item.symbol}") }
+    }
+
+    text + @ending
+  }
+}
