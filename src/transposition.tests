@@ -1,0 +1,41 @@
+import ./helpers { Step, down, note_list, up }
+import ./legacy { Legacy }
+
+fn transposed(music: Str, interval: Interval) -> Text {
+  text = "{transpose(Legacy.read_score("part A\n{music}"), interval)}"
+  text.trim_prefix("part A\n")
+}
+
+test "a minor key keeps its leading note" {
+  expect transposed("key Dm\nD4/4 C#4/8 Bb3/8~ | Bb3/4 r/4", up("m3"))
+    == "key Fm\nF4/4 E4/8 Db4/8~ | Db4/4 r/4"
+  expect transposed("key Am\nA4/4 G#4/4", down("m2")) == "key G#m\nG#4/4 F##4/4"
+}
+
+test "every key change moves" {
+  expect transposed("key Dm\nF4/2 |\nkey D\nF#4/2", down("M2")) == "key Cm\nEb4/2 |\nkey C\nE4/2"
+}
+
+test "a chord's root and bass move, and its quality stays" {
+  expect transposed("key Dm\n[Em7b5/Bb] [A7(b9,#5)/C#] [F6/9]", up("m3"))
+    == "key Fm\n[Gm7b5/Db] [C7(b9,#5)/E] [Ab6/9]"
+}
+
+test "ranges and comments stay" {
+  expect transposed("range G3 E7\nkey C % was D\nC4/4  % C4/4\n", up("P5"))
+    == "range G3 E7\nkey G % was D\nG4/4  % C4/4\n"
+}
+
+type Letters = Int where -9 <= it <= 9
+type Semitones = Int where -16 <= it <= 16
+
+test "up and back through a file restores the text" (
+  steps: List<Step>,
+  letters: Letters,
+  semitones: Semitones,
+) {
+  interval = Interval { letters, semitones }
+  original = note_list(steps)
+  there = "{transpose(Legacy.read_score(original), interval)}"
+  expect "{transpose(Legacy.read_score(there), interval.reversed())}" == original
+}
