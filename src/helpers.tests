@@ -11,6 +11,10 @@ pub fn pitch_of(name: Str) -> Pitch {
   Pitch { spelling: Spelling { letter, sharps: name.count("#") - name.count("b") }, octave }
 }
 
+// Together these make every interval up to a tenth, and many that have no name.
+pub type Letters = Int where -9 <= it <= 9
+pub type Semitones = Int where -16 <= it <= 16
+
 // The steps of a generated note list. They use few octaves and signs, so that notes often meet on
 // one line of the staff.
 pub type FewSharps = Int where -2 <= it <= 2

@@ -35,6 +35,9 @@ pub fn Pitch.sound(self) -> Int {
   12 * (@octave + 1) + @spelling.letter.semitones + @spelling.sharps
 }
 
+// Returns the piano key within an octave, from 0 for C to 11 for B.
+pub fn Spelling.pitch_class(self) -> Int { (@letter.semitones + @sharps).floor_mod(12) }
+
 // Counts lines and spaces up from C0.
 pub fn Pitch.staff_position(self) -> Int { 7 * @octave + Int(@spelling.letter) }
 

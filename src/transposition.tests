@@ -1,4 +1,4 @@
-import ./helpers { Step, down, note_list, up }
+import ./helpers { Letters, Semitones, Step, down, note_list, up }
 import ./legacy { Legacy }
 
 fn transposed(music: Str, interval: Interval) -> Text {
@@ -25,9 +25,6 @@ test "ranges and comments stay" {
   expect transposed("range G3 E7\nkey C % was D\nC4/4  % C4/4\n", up("P5"))
     == "range G3 E7\nkey G % was D\nG4/4  % C4/4\n"
 }
-
-type Letters = Int where -9 <= it <= 9
-type Semitones = Int where -16 <= it <= 16
 
 test "up and back through a file restores the text" (
   steps: List<Step>,

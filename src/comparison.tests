@@ -1,0 +1,46 @@
+import ./helpers { Letters, Semitones, Step, note_list, up }
+import ./scores { Mistake }
+
+test "respelled with sharps, the new transposition is the old one" (
+  steps: List<Step>,
+  letters: Letters,
+  semitones: Semitones,
+) {
+  both = Comparison.of(note_list(steps), Interval { letters, semitones })
+  expect Legacy.transpose("{both.new_score}", 0) == both.old_score
+}
+
+test "any difference in sound from the old transposition is refused" {
+  text = "part A\nkey C\n[G7/B] E4/4~ | E4/2 F4/8 r/1\npart B"
+  (right, wrong) = each(
+    ("F4", "F#4"),
+    ("F4", "F5"),
+    ("/8", "/16"),
+    ("~", ""),
+    ("[G", "[A"),
+    ("7", "9"),
+    ("/B", "/D"),
+    ("/B", ""),
+    ("key C", "key D"),
+    ("key C", "key Cm"),
+    ("r/1", "r/2"),
+    ("r/1", ""),
+    ("part B", ""),
+  )
+  Legacy.transpose.answer_next(Legacy.read_score(text.replace(right, wrong)))
+  expect Comparison.of(text, up("P1")) fails Disagreement {}
+}
+
+test "a tie between two spellings is refused" {
+  expect Comparison.of("part A\nkey E\nG#4/2~ |\nkey Ab\n[Ab] Ab4/2", up("M2")) fails Mistake {
+    line: 5,
+    reason: "G#4 is tied to Ab4, so spell them alike",
+  }
+}
+
+test "a note can't go beyond what a note list holds" {
+  expect Comparison.of("part A\nkey C\nG9/1", up("m2")) fails Mistake {
+    line: 3,
+    reason: "G9 wouldn't stay between C-1 and G9",
+  }
+}
