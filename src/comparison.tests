@@ -1,4 +1,4 @@
-import ./helpers { Letters, Semitones, Step, note_list, up }
+import ./helpers { Letters, Semitones, Step, key_of, note_list, up }
 import ./scores { Mistake }
 
 test "respelled with sharps, the new transposition is the old one" (
@@ -8,6 +8,17 @@ test "respelled with sharps, the new transposition is the old one" (
 ) {
   both = Comparison.of(note_list(steps), Interval { letters, semitones })
   expect Legacy.transpose("{both.new_score}", 0) == both.old_score
+}
+
+test "accepting simpler keys changes no sound and splits no tie" (
+  steps: List<Step>,
+  letters: Letters,
+  semitones: Semitones,
+) {
+  accepted = "Gb Db Ab Eb Bb F C G D A E B F# Cm Em G#m".words().map(key_of)
+  both = Comparison.of(note_list(steps), Interval { letters, semitones }, accepted)
+  expect Legacy.transpose("{both.new_score}", 0) == both.old_score
+  for part in both.new_score.parts { ties.check_spelling(part.items) }
 }
 
 test "any difference in sound from the old transposition is refused" {

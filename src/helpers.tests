@@ -1,9 +1,12 @@
 // Lets tests write values by their musical names.
 import ./intervals { Interval }
+import ./keys { Tonality }
 import ./pitches { Letter, Pitch, Spelling }
 
 pub fn up(name: Str) -> Interval { Interval.parse(name) else panic("not an interval") }
 pub fn down(name: Str) -> Interval { up(name).reversed() }
+
+pub fn key_of(name: Str) -> Tonality { Tonality.read(name) else panic("not a key") }
 
 pub fn pitch_of(name: Str) -> Pitch {
   letter = Letter.from_name(name[..1].lower_ascii()) else panic("not a letter")

@@ -13,3 +13,29 @@ pub Tonality is Shown {
 pub fn Tonality.moved(self, interval: Interval) -> Tonality {
   Tonality { ..self, tonic: @tonic.moved(interval) }
 }
+
+pub Tonality is FromText {
+  misfit = "must be a key, such as Bb or F#m"
+
+  fn read(text: Str) -> Tonality? {
+    Tonality { tonic: try Spelling.parse(text.trim_suffix("m")), is_minor: text.ends_with("m") }
+  }
+}
+
+// Returns the sharps in the key signature, or minus its flats. A double sharp counts as two.
+pub fn Tonality.signature(self) -> Int {
+  @tonic.letter.fifths + 7 * @tonic.sharps - if @is_minor { 3 } else { 0 }
+}
+
+// Returns the key that sounds the same with the fewest signs, unless this one has as few.
+pub fn Tonality.simpler_equivalent(self) -> Tonality? {
+  letters = @letters_to_simplest()
+  if letters == 0 { none } else { @moved(Interval { letters, semitones: 0 }) }
+}
+
+// Naming a key by the next letter up, as from G# to Ab, takes twelve sharps off its signature. This
+// many such steps leave it with six signs or fewer.
+pub fn Tonality.letters_to_simplest(self) -> Int {
+  signature = @signature()
+  signature.sign() * ((signature.abs() + 5) / 12)
+}

@@ -6,19 +6,25 @@ import io
 import system
 import ./comparison { Comparison, Disagreement }
 import ./intervals { Interval }
+import ./keys { Tonality }
 import ./scores { Mistake }
+import ./warnings
 
 // Transposes every part of a note list, and keeps its spelling.
 type Command =
   | shift(file: cli.FileOrDash, Options)  // write the transposed note list
 
 data Options {
-  up: Text?,    // go up by an interval, such as m3 or P5
-  down: Text?,  // go down by an interval
+  up: Text?,                 // go up by an interval, such as m3 or P5
+  down: Text?,               // go down by an interval
+  accepted: List<Tonality>,  // use this simpler key in place of its equivalent
 }
 
 Command is cli.Cli
-Options is cli.Cli { up as "--up INTERVAL", down as "--down INTERVAL" }
+
+Options is cli.Cli {
+  up as "--up INTERVAL", down as "--down INTERVAL", accepted as "--accept KEY"
+}
 
 type BadOption { reason: LogLine }
 
@@ -38,7 +44,7 @@ fn transpose_file(file: cli.FileOrDash, options: Options) -> Comparison {
   interval = options.interval()
   bytes = io.reader_or_stdin(file.path()).read_all()
   text = bytes.utf8() else fail not_utf8(bytes)
-  Comparison.of(text, interval)
+  Comparison.of(text, interval, options.accepted)
 }
 
 fn not_utf8(bytes: [u8]) -> Mistake {
@@ -48,11 +54,12 @@ fn not_utf8(bytes: [u8]) -> Mistake {
 }
 
 fn run(command: Command) {
-  output = match command {
-    :shift(file, options) => "{transpose_file(file, options).new_score}"
+  :shift(file, options) = command
+  both = transpose_file(file, options)
+  io.write_stdout("{both.new_score}")
+  for warning in warnings.about_spelling(both.new_score, options.accepted) {
+    io.print_error("transposer: {warning}")
   }
-
-  io.write_stdout(output)
 }
 
 fn main() -> u8 {

@@ -51,6 +51,7 @@ test "a wrong command line exits with 2" with scenarios {
     ("shift duet", "give just one of"),
     ("shift duet --up M2 --down M2", "give just one of"),
     ("shift duet --up P3", `"P3" isn't an interval`),
+    ("shift duet --up M2 --accept H", "must be a key"),
     ("shift missing --up M2", "no such file"),
   )
   with_tool(() => {
@@ -71,5 +72,18 @@ test "a damaged note list is refused, or else goes up and back" (position: u16, 
     } else {
       expect there.exit_code == 1 and there.stdout == ""
     }
+  })
+}
+
+test "a simpler key is offered until it's accepted" with scenarios {
+  input = "part A\nkey E\nD#4/1"
+  with_tool(() => {
+    expect run_command("shift - --up M3", input: input) == CommandResult {
+      stdout: "part A\nkey G#\nF##4/1",
+      stderr: "transposer: G# has 8 sharps, and Ab has 4 flats. To use it, add --accept Ab\n",
+    }
+
+    expect run_command("shift - --up M3 --accept Ab", input: input)
+      == CommandResult { stdout: "part A\nkey Ab\nG4/1" }
   })
 }

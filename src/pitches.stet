@@ -30,6 +30,13 @@ pub Pitch is Shown {
   fn text(self) -> Text { "{@spelling}{@octave}" }
 }
 
+// Reads a name such as C, F# or Bbb.
+pub fn Spelling.parse(name: Str) -> Spelling? {
+  letter = try Letter.all.first_where(each => name.starts_with(each.text))
+  spelling = Spelling { letter, sharps: name.count("#") - name.count("b") }
+  if "{spelling}" == name { spelling } else { none }
+}
+
 // Returns the MIDI number, which is 60 for middle C.
 pub fn Pitch.sound(self) -> Int {
   12 * (@octave + 1) + @spelling.letter.semitones + @spelling.sharps

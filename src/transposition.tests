@@ -1,8 +1,8 @@
-import ./helpers { Letters, Semitones, Step, down, note_list, up }
+import ./helpers { Letters, Semitones, Step, down, key_of, note_list, up }
 import ./legacy { Legacy }
 
-fn transposed(music: Str, interval: Interval) -> Text {
-  text = "{transpose(Legacy.read_score("part A\n{music}"), interval)}"
+fn transposed(music: Str, interval: Interval, accepted: [Str] = []) -> Text {
+  text = "{transpose(Legacy.read_score("part A\n{music}"), interval, accepted.map(key_of))}"
   text.trim_prefix("part A\n")
 }
 
@@ -24,6 +24,26 @@ test "a chord's root and bass move, and its quality stays" {
 test "ranges and comments stay" {
   expect transposed("range G3 E7\nkey C % was D\nC4/4  % C4/4\n", up("P5"))
     == "range G3 E7\nkey G % was D\nG4/4  % C4/4\n"
+}
+
+test "a simpler key is used only where it's accepted" {
+  music = "key Em\n[B7] G4/4\nkey E\n[B7/D#] G#4/4\nkey A\nA4/4"
+  expect transposed(music, up("M3"))
+    == "key G#m\n[D#7] B4/4\nkey G#\n[D#7/F##] B#4/4\nkey C#\nC#5/4"
+  expect transposed(music, up("M3"), ["Ab"])
+    == "key G#m\n[D#7] B4/4\nkey Ab\n[Eb7/G] C5/4\nkey C#\nC#5/4"
+}
+
+test "accepting a key that's no simpler changes nothing" {
+  expect transposed("key C\nC4/4", up("A4"), ["Gb"]) == "key F#\nF#4/4"
+  expect transposed("key C\nC4/4", up("m2"), ["C#"]) == "key Db\nDb4/4"
+}
+
+test "a tie keeps its spelling into a simpler key, and out of it" {
+  expect transposed("key Em\nE4/2~ |\nkey E\n[E] E4/2~ | E4/4 E4/4", up("M3"), ["Ab"])
+    == "key G#m\nG#4/2~ |\nkey Ab\n[Ab] G#4/2~ | G#4/4 Ab4/4"
+  expect transposed("key E\nE4/2~ |\nkey Em\nE4/4 E4/4", up("M3"), ["Ab"])
+    == "key Ab\nAb4/2~ |\nkey G#m\nAb4/4 G#4/4"
 }
 
 test "up and back through a file restores the text" (

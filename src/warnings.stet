@@ -1,0 +1,55 @@
+// What the arranger should look at before handing out a transposed score.
+import ./keys { Tonality }
+import ./pitches { Spelling }
+import ./scores { Score, Symbol }
+
+pub fn about_spelling(score: Score, accepted: [Tonality]) -> List<Text> {
+  used = keys_in(score)
+  var warnings = used.filter_map(offer_of_simpler_key)
+  for key in accepted {
+    if not used.has(key) {
+      warnings.push("{key} isn't a simpler equivalent of any key here")
+    }
+  }
+
+  for part in score.parts {
+    for item in part.items {
+      if spellings_in(item.symbol).any(spelling => spelling.sharps.abs() > 2) {
+        warnings.push("line {item.line}: {item.symbol} needs more than a double sharp or flat")
+      }
+    }
+  }
+
+  warnings
+}
+
+fn keys_in(score: Score) -> Set<Tonality> {
+  var found = Set<Tonality>()
+  for part in score.parts {
+    for item in part.items {
+      if item.symbol is :key(key) { found.add(key) }
+    }
+  }
+
+  found
+}
+
+fn offer_of_simpler_key(key: Tonality) -> Text? {
+  simpler = try key.simpler_equivalent()
+  "{describe_signature(key)}, and {describe_signature(simpler)}. To use it, add --accept {simpler}"
+}
+
+fn describe_signature(key: Tonality) -> Text {
+  sharps = key.signature()
+  if sharps < 0 { return "{key} has {sharps.abs().with_noun("flat", "flats")}" }
+  "{key} has {sharps.with_noun("sharp", "sharps")}"
+}
+
+fn spellings_in(symbol: Symbol) -> List<Spelling> {
+  match symbol {
+    :note(note) => [note.pitch.spelling]
+    :chord(chord) => if chord.bass is some(bass) { [chord.root, bass] } else { [chord.root] }
+    :key(key) => [key.tonic]
+    :rest(_) | :barline => []
+  }
+}
