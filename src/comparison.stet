@@ -1,6 +1,6 @@
 // A note list transposed both ways. Nothing can be proved about the Python, so its answer is
 // compared with ours on every run, and all that the command prints comes from a Comparison.
-import ./intervals { Interval }
+import ./destinations { Destination }
 import ./keys { Tonality }
 import ./legacy { Legacy }
 import ./scores { Part, Score, Symbol }
@@ -13,10 +13,11 @@ pub type Comparison { pub readonly old_score: Score, pub readonly new_score: Sco
 // The two transpositions don't sound alike, so one of them has a bug.
 pub data Disagreement {}
 
-pub fn Comparison.of(text: Str, interval: Interval, accepted: [Tonality] = []) -> Comparison {
+pub fn Comparison.of(text: Str, destination: Destination, accepted: [Tonality] = []) -> Comparison {
   original = Legacy.read_score(text)
   for part in original.parts { ties.check_spelling(part.items) }
 
+  interval = destination.interval_from(original)
   old_score = Legacy.transpose(text, interval.semitones)
   new_score = transposition.transpose(original, interval, accepted)
   if not scores_sound_alike(old_score, new_score) { fail Disagreement {} }

@@ -1,4 +1,5 @@
 import ./helpers { Letters, Semitones, Step, key_of, note_list, up }
+import ./intervals { Interval }
 import ./scores { Mistake }
 
 test "respelled with sharps, the new transposition is the old one" (
@@ -6,7 +7,7 @@ test "respelled with sharps, the new transposition is the old one" (
   letters: Letters,
   semitones: Semitones,
 ) {
-  both = Comparison.of(note_list(steps), Interval { letters, semitones })
+  both = Comparison.of(note_list(steps), :interval(Interval { letters, semitones }))
   expect Legacy.transpose("{both.new_score}", 0) == both.old_score
 }
 
@@ -16,7 +17,7 @@ test "accepting simpler keys changes no sound and splits no tie" (
   semitones: Semitones,
 ) {
   accepted = "Gb Db Ab Eb Bb F C G D A E B F# Cm Em G#m".words().map(key_of)
-  both = Comparison.of(note_list(steps), Interval { letters, semitones }, accepted)
+  both = Comparison.of(note_list(steps), :interval(Interval { letters, semitones }), accepted)
   expect Legacy.transpose("{both.new_score}", 0) == both.old_score
   for part in both.new_score.parts { ties.check_spelling(part.items) }
 }
@@ -39,18 +40,18 @@ test "any difference in sound from the old transposition is refused" {
     ("part B", ""),
   )
   Legacy.transpose.answer_next(Legacy.read_score(text.replace(right, wrong)))
-  expect Comparison.of(text, up("P1")) fails Disagreement {}
+  expect Comparison.of(text, :interval(up("P1"))) fails Disagreement {}
 }
 
 test "a tie between two spellings is refused" {
-  expect Comparison.of("part A\nkey E\nG#4/2~ |\nkey Ab\n[Ab] Ab4/2", up("M2")) fails Mistake {
-    line: 5,
-    reason: "G#4 is tied to Ab4, so spell them alike",
-  }
+  expect Comparison.of(
+    "part A\nkey E\nG#4/2~ |\nkey Ab\n[Ab] Ab4/2",
+    :interval(up("M2")),
+  ) fails Mistake { line: 5, reason: "G#4 is tied to Ab4, so spell them alike" }
 }
 
 test "a note can't go beyond what a note list holds" {
-  expect Comparison.of("part A\nkey C\nG9/1", up("m2")) fails Mistake {
+  expect Comparison.of("part A\nkey C\nG9/1", :interval(up("m2"))) fails Mistake {
     line: 3,
     reason: "G9 wouldn't stay between C-1 and G9",
   }

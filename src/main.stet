@@ -5,6 +5,7 @@ import cli
 import io
 import system
 import ./comparison { Comparison, Disagreement }
+import ./destinations { Destination }
 import ./intervals { Interval }
 import ./keys { Tonality }
 import ./scores { Mistake }
@@ -17,13 +18,14 @@ type Command =
 data Options {
   up: Text?,                 // go up by an interval, such as m3 or P5
   down: Text?,               // go down by an interval
+  to: Tonality?,             // go the nearer way to this opening key, such as Fm
   accepted: List<Tonality>,  // use this simpler key in place of its equivalent
 }
 
 Command is cli.Cli
 
 Options is cli.Cli {
-  up as "--up INTERVAL", down as "--down INTERVAL", accepted as "--accept KEY"
+  up as "--up INTERVAL", down as "--down INTERVAL", to as "--to KEY", accepted as "--accept KEY"
 }
 
 type BadOption { reason: LogLine }
@@ -32,19 +34,20 @@ fn parse_interval(name: Str) -> Interval {
   Interval.parse(name) else fail BadOption { reason: "{name} isn't an interval such as m3 or P5" }
 }
 
-fn Options.interval(self) -> Interval {
-  match (@up, @down) {
-    (some(name), none) => parse_interval(name)
-    (none, some(name)) => parse_interval(name).reversed()
-    else => fail BadOption { reason: "give just one of --up and --down" }
+fn Options.destination(self) -> Destination {
+  match (@up, @down, @to) {
+    (some(name), none, none) => :interval(parse_interval(name))
+    (none, some(name), none) => :interval(parse_interval(name).reversed())
+    (none, none, some(key)) => :key(key)
+    else => fail BadOption { reason: "give just one of --up, --down and --to" }
   }
 }
 
 fn transpose_file(file: cli.FileOrDash, options: Options) -> Comparison {
-  interval = options.interval()
+  destination = options.destination()
   bytes = io.reader_or_stdin(file.path()).read_all()
   text = bytes.utf8() else fail not_utf8(bytes)
-  Comparison.of(text, interval, options.accepted)
+  Comparison.of(text, destination, options.accepted)
 }
 
 fn not_utf8(bytes: [u8]) -> Mistake {

@@ -33,6 +33,7 @@ test "shift writes every part in the new key, and back again" with scenarios {
     """
   with_tool(() => {
     expect run_command("shift duet --up m3") == CommandResult { stdout }
+    expect run_command("shift duet --to Fm") == CommandResult { stdout }
     expect run_command("shift - --down m3", input: stdout) == CommandResult { stdout: duet }
   })
 }

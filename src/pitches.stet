@@ -64,6 +64,21 @@ pub fn Spelling.moved(self, interval: Interval) -> Spelling {
   Pitch { spelling: self, octave: 0 }.moved(interval).spelling
 }
 
+// Goes whichever way spans fewer letters, so at most a fourth. Going by semitones would take a
+// tritone the same way twice, and come back in another octave.
+pub fn Spelling.interval_to(self, target: Spelling) -> Interval {
+  claim @moved(result) == target and -3 <= result.letters <= 3
+
+  letters = (Int(target.letter) - Int(@letter) + 3).floor_mod(7) - 3
+  start = Pitch { spelling: self, octave: 0 }
+  end = Pitch { spelling: target, octave: (Int(@letter) + letters).floor_div(7) }
+  Interval { letters, semitones: end.sound() - start.sound() }
+}
+
+pub proof fn the_way_back_is_the_reverse(a: Spelling, b: Spelling) {
+  claim b.interval_to(a) == a.interval_to(b).reversed()
+}
+
 pub proof fn moving_back_restores_a_pitch(pitch: Pitch, interval: Interval) {
   claim pitch.moved(interval).moved(interval.reversed()) == pitch
 }
