@@ -1,6 +1,6 @@
 // Major and minor keys.
 import ./intervals { Interval }
-import ./pitches { Spelling }
+import ./pitches { Letter, Spelling }
 
 pub data Tonality { tonic: Spelling, is_minor: Bool = false }
 
@@ -25,6 +25,12 @@ pub Tonality is FromText {
 // Returns the sharps in the key signature, or minus its flats. A double sharp counts as two.
 pub fn Tonality.signature(self) -> Int {
   @tonic.letter.fifths + 7 * @tonic.sharps - if @is_minor { 3 } else { 0 }
+}
+
+// Returns the sharps that the signature puts on a letter, or minus its flats. Sharps come in fifths
+// from F, and flats in the reverse order.
+pub fn Tonality.sharps_on(self, letter: Letter) -> Int {
+  (@signature() - (letter.fifths - Letter.f.fifths)).ceil_div(7)
 }
 
 // Returns the key that sounds the same with the fewest signs, unless this one has as few.

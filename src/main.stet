@@ -8,12 +8,14 @@ import ./comparison { Comparison, Disagreement }
 import ./destinations { Destination }
 import ./intervals { Interval }
 import ./keys { Tonality }
+import ./reports
 import ./scores { Mistake }
 import ./warnings
 
 // Transposes every part of a note list, and keeps its spelling.
 type Command =
   | shift(file: cli.FileOrDash, Options)  // write the transposed note list
+  | page(file: cli.FileOrDash, Options)   // show each part as its player will see it
 
 data Options {
   up: Text?,                 // go up by an interval, such as m3 or P5
@@ -57,9 +59,13 @@ fn not_utf8(bytes: [u8]) -> Mistake {
 }
 
 fn run(command: Command) {
-  :shift(file, options) = command
+  :shift(file, options) | :page(file, options) = command
   both = transpose_file(file, options)
-  io.write_stdout("{both.new_score}")
+  io.write_stdout(match command {
+    :shift(_, _) => "{both.new_score}"
+    :page(_, _) => reports.page(both.new_score)
+  })
+
   for warning in warnings.about_spelling(both.new_score, options.accepted) {
     io.print_error("transposer: {warning}")
   }

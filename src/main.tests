@@ -88,3 +88,20 @@ test "a simpler key is offered until it's accepted" with scenarios {
       == CommandResult { stdout: "part A\nkey Ab\nG4/1" }
   })
 }
+
+test "page shows the bars as they're printed" with scenarios {
+  stdout = """
+    Violin
+      bar 1: (Fm 4♭) C4/4 A4/4~
+      bar 2: A4/8 A4/8 ♮E4/4
+      bar 3: (F 1♭) A4/2
+
+    Bass
+      bar 1: (Fm 4♭) [Fm] F2/2
+      bar 2: [C7/E] ♮E2/4 r/4
+
+    """
+  with_tool(() => {
+    expect run_command("page duet --to Fm") == CommandResult { stdout }
+  })
+}
