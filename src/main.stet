@@ -66,7 +66,7 @@ fn run(command: Command) {
     :page(_, _) => reports.page(both.new_score)
   })
 
-  for warning in warnings.about_spelling(both.new_score, options.accepted) {
+  for warning in warnings.about(both.new_score, options.accepted) {
     io.print_error("transposer: {warning}")
   }
 }

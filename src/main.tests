@@ -105,3 +105,13 @@ test "page shows the bars as they're printed" with scenarios {
     expect run_command("page duet --to Fm") == CommandResult { stdout }
   })
 }
+
+test "a note that the transposition takes out of range is flagged" with scenarios {
+  with_tool(() => {
+    expect run_command("shift duet --down M2").stderr == ""
+
+    outcome = run_command("{each("shift", "page")} duet --down m3")
+    expect outcome.exit_code == 0 and outcome.stdout.contains("[Bm] B1/2")
+    expect outcome.stderr == "transposer: Violin, bar 1: F#3 is below the range G3 to E7\n"
+  })
+}

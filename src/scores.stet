@@ -1,4 +1,5 @@
-// A note list as the old reader understands it. Each type prints as it's written in the file.
+// A note list as the old reader understands it. A Score prints just as it was written.
+import printf
 import ./keys { Tonality }
 import ./pitches { Pitch, Spelling }
 
@@ -18,6 +19,13 @@ pub data Score { parts: List<Part>, ending: Text }
 
 // Something in a note list that the arranger has to mend.
 pub data Mistake { line: Int, reason: Text }
+
+// Returns the part's name in a form that's safe to show on a terminal.
+pub fn Part.title(self) -> Text { printf.replace_control_chars(@name) }
+
+pub InstrumentRange is Shown {
+  fn text(self) -> Text { "{@lowest} to {@highest}" }
+}
 
 pub Note is Shown {
   fn text(self) -> Text { "{@pitch}/{@length}{if @is_tied { "~" } else { "" }}" }

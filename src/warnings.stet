@@ -1,9 +1,18 @@
 // What the arranger should look at before handing out a transposed score.
 import ./keys { Tonality }
 import ./pitches { Spelling }
+import ./ranges
 import ./scores { Score, Symbol }
 
-pub fn about_spelling(score: Score, accepted: [Tonality]) -> List<Text> {
+pub fn about(score: Score, accepted: [Tonality]) -> List<Text> {
+  about_spelling(score, accepted) + about_ranges(score)
+}
+
+fn about_ranges(score: Score) -> List<Text> {
+  score.parts.flat_map(part => ranges.flags(part).map(flag => "{part.title()}, {flag}"))
+}
+
+fn about_spelling(score: Score, accepted: [Tonality]) -> List<Text> {
   used = keys_in(score)
   var warnings = used.filter_map(offer_of_simpler_key)
   for key in accepted {
