@@ -14,8 +14,9 @@ import ./warnings
 
 // Transposes every part of a note list, and keeps its spelling.
 type Command =
-  | shift(file: cli.FileOrDash, Options)  // write the transposed note list
-  | page(file: cli.FileOrDash, Options)   // show each part as its player will see it
+  | shift(file: cli.FileOrDash, Options)    // write the transposed note list
+  | page(file: cli.FileOrDash, Options)     // show each part as its player will see it
+  | compare(file: cli.FileOrDash, Options)  // compare each part with the old transposition
 
 data Options {
   up: Text?,                 // go up by an interval, such as m3 or P5
@@ -59,11 +60,12 @@ fn not_utf8(bytes: [u8]) -> Mistake {
 }
 
 fn run(command: Command) {
-  :shift(file, options) | :page(file, options) = command
+  :shift(file, options) | :page(file, options) | :compare(file, options) = command
   both = transpose_file(file, options)
   io.write_stdout(match command {
     :shift(_, _) => "{both.new_score}"
     :page(_, _) => reports.page(both.new_score)
+    :compare(_, _) => reports.compare(both)
   })
 
   for warning in warnings.about(both.new_score, options.accepted) {

@@ -115,3 +115,40 @@ test "a note that the transposition takes out of range is flagged" with scenario
     expect outcome.stderr == "transposer: Violin, bar 1: F#3 is below the range G3 to E7\n"
   })
 }
+
+test "compare reports each part's sound, accidentals, range and appearance" with scenarios {
+  stdout = """
+    Violin
+      sound: the same, in 6 notes
+      accidentals: 2 old, 1 new, 1 saved
+      range: G3 to E7, with 1 note outside
+        bar 1: F3 is below the range G3 to E7
+      appearance: differs in 2 of 3 bars
+        bar 1 old: (A#m 7♯) ♮F3/4 C4/4~
+        bar 1 new: (Bbm 5♭) F3/4 D4/4~
+        bar 2 old: C4/8 C4/8 ♮A3/4
+        bar 2 new: D4/8 D4/8 ♮A3/4
+
+    Bass
+      sound: the same, in 2 notes
+      accidentals: 1 old, 1 new, 0 saved
+      range: none given
+      appearance: differs in 1 of 2 bars
+        bar 1 old: (A#m 7♯) [A#m] A1/2
+        bar 1 new: (Bbm 5♭) [Bbm] B1/2
+
+    Accidentals in all parts: 3 old, 2 new, 1 saved
+
+    """
+  stderr = "transposer: Violin, bar 1: F3 is below the range G3 to E7\n"
+  with_tool(() => {
+    expect run_command("compare duet --to Bbm") == CommandResult { stdout, stderr }
+  })
+}
+
+test "compare says so when the right spelling takes more accidentals" with scenarios {
+  with_tool(() => {
+    outcome = run_command("compare - --to F#m", input: "part A\nkey Am\nG#4/2 Cb5/2")
+    expect outcome.stdout.ends_with("Accidentals in all parts: 1 old, 2 new, 1 more\n")
+  })
+}

@@ -1,0 +1,15 @@
+#!/bin/sh
+# Runs each command on 120,000 notes, which is about twenty tangos for a full orchestra.
+set -eu
+awk 'BEGIN {
+  for (part = 1; part <= 12; part++) {
+    print "part Violin " part "\nrange G3 E7\nkey Dm"
+    for (bar = 1; bar <= 2500; bar++) print "[Dm] D4/8 F4/8 Bb4/8 C#5/8 |"
+  }
+}' > in
+
+"$PROGRAM" shift in --to Fm > new
+"$PROGRAM" shift new --to Dm | cmp - in
+test "$("$PROGRAM" page in --to Fm | tail -n 1)" = '  bar 2500: [Fm] F4/8 A4/8 D5/8 ♮E5/8'
+test "$("$PROGRAM" compare in --to Fm | tail -n 1)" \
+  = 'Accidentals in all parts: 90000 old, 30000 new, 60000 saved'
