@@ -9,6 +9,7 @@ import ./transposition
 
 pub type Comparison { pub readonly old_score: Score, pub readonly new_score: Score }
   claim scores_sound_alike(@old_score, @new_score)
+  claim every part in @new_score.parts { ties.share_spelling(part.items) }
 
 // The two transpositions don't sound alike, so one of them has a bug.
 pub data Disagreement {}

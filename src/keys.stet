@@ -35,6 +35,13 @@ pub fn Tonality.sharps_on(self, letter: Letter) -> Int {
 
 // Returns the key that sounds the same with the fewest signs, unless this one has as few.
 pub fn Tonality.simpler_equivalent(self) -> Tonality? {
+  claim (result is none) == (-6 <= @signature() <= 6)
+  claim if result is some(simpler) {
+    -6 <= simpler.signature() <= 6
+      and simpler.is_minor == @is_minor
+      and simpler.tonic.pitch_class() == @tonic.pitch_class()
+  }
+
   letters = @letters_to_simplest()
   if letters == 0 { none } else { @moved(Interval { letters, semitones: 0 }) }
 }

@@ -48,10 +48,24 @@ pub fn Spelling.pitch_class(self) -> Int { (@letter.semitones + @sharps).floor_m
 // Counts lines and spaces up from C0.
 pub fn Pitch.staff_position(self) -> Int { 7 * @octave + Int(@spelling.letter) }
 
+pub spec fn are_apart(from: Pitch, to: Pitch, interval: Interval) -> Bool {
+  (a, b, octaves) = (from.spelling, to.spelling, to.octave - from.octave)
+  7 * octaves + Int(b.letter) - Int(a.letter) == interval.letters
+    and 12 * octaves + b.letter.semitones - a.letter.semitones + b.sharps - a.sharps
+      == interval.semitones
+}
+
+// Without its octaves, an interval is a number of steps along the line of fifths.
+pub spec fn names_are_apart(from: Spelling, to: Spelling, interval: Interval) -> Bool {
+  to.letter.fifths - from.letter.fifths + 7 * (to.sharps - from.sharps)
+    == 7 * interval.semitones - 12 * interval.letters
+}
+
 // The interval's letters choose the line or space, and sharps or flats make up its semitones.
 pub fn Pitch.moved(self, interval: Interval) -> Pitch {
   claim result.sound() == @sound() + interval.semitones
   claim result.staff_position() == @staff_position() + interval.letters
+  claim are_apart(self, result, interval)
 
   position = @staff_position() + interval.letters
   letter = Letter.all[position.floor_mod(7)]
@@ -61,6 +75,8 @@ pub fn Pitch.moved(self, interval: Interval) -> Pitch {
 }
 
 pub fn Spelling.moved(self, interval: Interval) -> Spelling {
+  claim names_are_apart(self, result, interval)
+
   Pitch { spelling: self, octave: 0 }.moved(interval).spelling
 }
 
