@@ -15,21 +15,6 @@ pub spec fn note_before(items: [Item], at: Int) -> Note? {
   if items[at - 1].symbol is :note(note) { note } else { note_before(items, at - 1) }
 }
 
-proof fn later_items_are_ignored(items: [Item], next: Item, at: Int) {
-  require at <= items.size
-  claim note_before(items + [next], at) == note_before(items, at)
-
-  if at > 0 { later_items_are_ignored(items, next, at - 1) }
-}
-
-pub proof fn adding_an_item(items: [Item], next: Item) {
-  claim every at in 0..=items.size {
-    note_before(items + [next], at) == note_before(items, at)
-  } by {
-    later_items_are_ignored(items, next, at)
-  }
-}
-
 // The old reader only checks that a tie's two ends sound alike. If they're spelled differently,
 // we can't choose one without losing the original, so the arranger has to.
 pub fn check_spelling(items: [Item]) {

@@ -96,8 +96,6 @@ proof fn items_come_back(start: [Item], there: [Item], back: [Item], up: Interva
   require down.letters == -up.letters and down.semitones == -up.semitones
   require items_are_apart(start, there, up) and items_are_apart(there, back, down)
   claim back == start
-
-  prove every at, item in start { back[at] == item }
 }
 
 // A section runs from one key change to the next, and all of it moves by one interval. But the end
@@ -134,9 +132,7 @@ fn transpose_items(items: [Item], interval: Interval, accepted: [Tonality]) -> L
       of_open_tie = if note.is_tied { of_item } else { none }
     }
 
-    next = Item { ..item, symbol: move_symbol(item.symbol, of_item) }
-    proof ties.adding_an_item(moved, next)
-    moved.push(next)
+    moved.push(Item { ..item, symbol: move_symbol(item.symbol, of_item) })
   }
 
   moved
