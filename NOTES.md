@@ -15,3 +15,18 @@
 3. Transposing up and back restores my spelling, unless I have accepted a simpler equivalent key.
 4. A player who follows the key signature, the ties and the bar's accidentals plays the right notes.
 5. Every note outside an instrument's range is flagged, and no other.
+
+## Other rules
+- Spacing, comments and ranges are written back as they were.
+- Notes and ranges are both at written pitch. A range includes its ends, and goes by sound.
+- An accepted key respells its sections' notes and chord symbols, in every part. A note that's tied
+  into or out of such a section keeps the spelling of the tie's start.
+- Accepting a key that the result doesn't have is only a warning.
+- A triple sharp or flat is written out, since respelling it would break rule 3.
+- An accidental lasts to the next barline or key change, in its own octave.
+- The end of a tie gets no accidental. If it differs from what's in force, the next note on that
+  line in the bar always gets one.
+- Key signatures and chord symbols don't count as accidentals.
+- Bars are numbered from 1, a pickup included. Their lengths aren't checked.
+- A transposition that would take a note below C-1 or above G9 is refused, as the old one is.
+- A chord symbol with an unknown quality is refused, so that `[Do7]` isn't read as a chord on D.
