@@ -1,5 +1,6 @@
 // These tests run the real main, and the real Python, on a simulated machine.
 import server/scenarios { CommandResult, run_command }
+import ./legacy { Legacy }
 
 const duet = """
   part Violin
@@ -58,6 +59,21 @@ test "a wrong command line exits with 2" with scenarios {
   with_tool(() => {
     outcome = run_command(arguments)
     expect outcome.exit_code == 2 and outcome.stdout == "" and outcome.stderr.contains(message)
+  })
+}
+
+test "when the two transpositions sound different, it exits with 3 and prints no music"
+    with scenarios {
+  command = each("shift", "page", "compare")
+
+  // Only the last note is wrong. If all were well, this interval would also raise a range flag.
+  old_text = "{Legacy.transpose(duet, -3)}"
+  Legacy.transpose.answer_next(Legacy.read_score(old_text.replace("A#1/4", "A1/4")))
+  with_tool(() => {
+    expect run_command("{command} duet --down m3") == CommandResult {
+      exit_code: 3,
+      stderr: "transposer: the old and new transpositions sound different, which is a bug\n",
+    }
   })
 }
 
