@@ -7,6 +7,9 @@ pub data Interval { letters: Int, semitones: Int }
 // A note list spans under eleven octaves, so this leaves out no interval that could be used.
 type IntervalNumber = Int where 1 <= it <= 99
 
+// Without its octaves, an interval is a number of steps along the line of fifths.
+pub spec fn Interval.fifths(self) -> Int { 7 * @semitones - 12 * @letters }
+
 pub fn Interval.reversed(self) -> Interval {
   Interval { letters: -@letters, semitones: -@semitones }
 }

@@ -22,8 +22,15 @@ pub Tonality is FromText {
   }
 }
 
+// A signature is its major key's place on the line of fifths, and A minor shares C major's.
+pub spec fn Tonality.signs(self) -> Int {
+  @tonic.fifths() - if @is_minor { 3 } else { 0 }
+}
+
 // Returns the sharps in the key signature, or minus its flats. A double sharp counts as two.
 pub fn Tonality.signature(self) -> Int {
+  claim result == @signs()
+
   @tonic.letter.fifths + 7 * @tonic.sharps - if @is_minor { 3 } else { 0 }
 }
 
@@ -33,11 +40,19 @@ pub fn Tonality.sharps_on(self, letter: Letter) -> Int {
   (@signature() - (letter.fifths - Letter.f.fifths)).ceil_div(7)
 }
 
+// Signatures that are twelve apart sound alike. This is the nearest one with at most six signs.
+pub spec fn simplest_signature(signature: Int) -> Int {
+  if signature > 6 { return (signature + 5).floor_mod(12) - 5 }
+  if signature < -6 { return (signature + 6).floor_mod(12) - 6 }
+  signature
+}
+
 // Returns the key that sounds the same with the fewest signs, unless this one has as few.
 pub fn Tonality.simpler_equivalent(self) -> Tonality? {
   claim (result is none) == (-6 <= @signature() <= 6)
   claim if result is some(simpler) {
     -6 <= simpler.signature() <= 6
+      and simpler.signature() == simplest_signature(@signature())
       and simpler.is_minor == @is_minor
       and simpler.tonic.pitch_class() == @tonic.pitch_class()
   }

@@ -37,6 +37,11 @@ pub fn Spelling.parse(name: Str) -> Spelling? {
   if "{spelling}" == name { spelling } else { none }
 }
 
+// Semitones above C0, for claims, whose arithmetic can't overflow.
+pub spec fn Pitch.height(self) -> Int {
+  12 * @octave + @spelling.letter.semitones + @spelling.sharps
+}
+
 // Returns the MIDI number, which is 60 for middle C.
 pub fn Pitch.sound(self) -> Int {
   12 * (@octave + 1) + @spelling.letter.semitones + @spelling.sharps
@@ -55,11 +60,8 @@ pub spec fn are_apart(from: Pitch, to: Pitch, interval: Interval) -> Bool {
       == interval.semitones
 }
 
-// Without its octaves, an interval is a number of steps along the line of fifths.
-pub spec fn names_are_apart(from: Spelling, to: Spelling, interval: Interval) -> Bool {
-  to.letter.fifths - from.letter.fifths + 7 * (to.sharps - from.sharps)
-    == 7 * interval.semitones - 12 * interval.letters
-}
+// Each spelling has a place of its own on the line of fifths: … Eb Bb F C G D A E B F# C# …
+pub spec fn Spelling.fifths(self) -> Int { @letter.fifths + 7 * @sharps }
 
 // The interval's letters choose the line or space, and sharps or flats make up its semitones.
 pub fn Pitch.moved(self, interval: Interval) -> Pitch {
@@ -75,7 +77,7 @@ pub fn Pitch.moved(self, interval: Interval) -> Pitch {
 }
 
 pub fn Spelling.moved(self, interval: Interval) -> Spelling {
-  claim names_are_apart(self, result, interval)
+  claim result.fifths() == @fifths() + interval.fifths()
 
   Pitch { spelling: self, octave: 0 }.moved(interval).spelling
 }

@@ -20,6 +20,12 @@ pub data Score { parts: List<Part>, ending: Text }
 // Something in a note list that the arranger has to mend.
 pub data Mistake { line: Int, reason: Text }
 
+// The key that's in force after the first `at` items.
+pub spec fn key_before(items: [Item], at: Int) -> Tonality? {
+  if at <= 0 or at > items.size { return none }
+  if items[at - 1].symbol is :key(key) { key } else { key_before(items, at - 1) }
+}
+
 // Returns the part's name in a form that's safe to show on a terminal.
 pub fn Part.title(self) -> Text { printf.replace_control_chars(@name) }
 

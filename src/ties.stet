@@ -15,6 +15,13 @@ pub spec fn note_before(items: [Item], at: Int) -> Note? {
   if items[at - 1].symbol is :note(note) { note } else { note_before(items, at - 1) }
 }
 
+// If a tie is open after the first `at` items, this is where the first of its notes stands.
+pub spec fn open_tie(items: [Item], at: Int) -> Int? {
+  if at <= 0 or at > items.size { return none }
+  :note(note) = items[at - 1].symbol else return open_tie(items, at - 1)
+  if note.is_tied { open_tie(items, at - 1) else (at - 1) } else { none }
+}
+
 // The old reader only checks that a tie's two ends sound alike. If they're spelled differently,
 // we can't choose one without losing the original, so the arranger has to.
 pub fn check_spelling(items: [Item]) {

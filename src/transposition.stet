@@ -2,7 +2,7 @@
 import ./intervals { Interval }
 import ./keys { Tonality }
 import ./pitches
-import ./scores { Chord, Item, Note, Part, Score, Symbol }
+import ./scores { Chord, Item, Note, Part, Score, Symbol, key_before }
 import ./ties
 
 // Each note keeps its place, its length and its tie, and sounds `semitones` higher.
@@ -22,28 +22,67 @@ spec fn notes_move_by(from: [Item], to: [Item], semitones: Int) -> Bool {
 // Every symbol has moved by exactly this interval, and nothing else has changed.
 spec fn items_are_apart(from: [Item], to: [Item], interval: Interval) -> Bool {
   from.size == to.size and every at, item in from {
-    to[at].line == item.line
-      and to[at].before == item.before
-      and symbols_are_apart(item.symbol, to[at].symbol, interval)
+    is_moved(item, to[at], interval.semitones, interval.fifths())
   }
 }
 
-spec fn symbols_are_apart(from: Symbol, to: Symbol, interval: Interval) -> Bool {
+// Every symbol has moved as its own section's key has, and nothing else has changed.
+spec fn items_follow_keys(
+  from: [Item],
+  to: [Item],
+  interval: Interval,
+  accepted: [Tonality],
+) -> Bool {
+  from.size == to.size and every at, item in from {
+    is_moved(item, to[at], interval.semitones, fifths_for(section_of(from, at), interval, accepted))
+  }
+}
+
+// The key whose section a symbol is spelled in. For a tied note, that's where its tie started.
+spec fn section_of(items: [Item], at: Int) -> Tonality? {
+  is_note = items.get(at)?.symbol is some(:note(_))
+  if is_note and ties.open_tie(items, at) is some(start) { return key_before(items, start) }
+  key_before(items, at + 1)
+}
+
+// How far a section moves along the line of fifths, which is also how far its signature does.
+spec fn fifths_for(section: Tonality?, interval: Interval, accepted: [Tonality]) -> Int {
+  if section is some(key) and is_replaced(key, interval, accepted) {
+    return keys.simplest_signature(key.signs() + interval.fifths()) - key.signs()
+  }
+
+  interval.fifths()
+}
+
+// The interval takes this key beyond six signs, and its simpler equivalent has been accepted.
+spec fn is_replaced(key: Tonality, interval: Interval, accepted: [Tonality]) -> Bool {
+  exact = key.signs() + interval.fifths()
+  not -6 <= exact <= 6 and any simpler in accepted {
+    simpler.is_minor == key.is_minor and simpler.signs() == keys.simplest_signature(exact)
+  }
+}
+
+// `semitones` settles how the symbol sounds, and `fifths` how it's spelled.
+spec fn is_moved(from: Item, to: Item, semitones: Int, fifths: Int) -> Bool {
+  to.line == from.line
+    and to.before == from.before
+    and symbols_are_apart(from.symbol, to.symbol, semitones, fifths)
+}
+
+spec fn symbols_are_apart(from: Symbol, to: Symbol, semitones: Int, fifths: Int) -> Bool {
   match from {
     :note(a) => to is :note(b)
-      and pitches.are_apart(a.pitch, b.pitch, interval)
+      and b.pitch.height() == a.pitch.height() + semitones
+      and b.pitch.spelling.fifths() == a.pitch.spelling.fifths() + fifths
       and a.length == b.length
       and a.is_tied == b.is_tied
     :chord(a) => to is :chord(b)
-      and pitches.names_are_apart(a.root, b.root, interval)
+      and b.root.fifths() == a.root.fifths() + fifths
       and a.quality == b.quality
       and (a.bass is none) == (b.bass is none)
-      and if a.bass is some(low) and b.bass is some(high) {
-        pitches.names_are_apart(low, high, interval)
-      }
-    :key(a) => to is :key(b)
-      and pitches.names_are_apart(a.tonic, b.tonic, interval)
-      and a.is_minor == b.is_minor
+      and if a.bass is some(low) and b.bass is some(high) { high.fifths() == low.fifths() + fifths }
+    :key(a) =>
+      to is :key(b) and b.tonic.fifths() == a.tonic.fifths() + fifths and a.is_minor == b.is_minor
     :rest(_) | :barline => to == from
   }
 }
@@ -59,6 +98,10 @@ pub fn transpose(score: Score, interval: Interval, accepted: [Tonality] = []) ->
     if accepted.is_empty() {
       items_are_apart(part.items, result.parts[at].items, interval)
     }
+  }
+
+  claim every at, part in score.parts {
+    items_follow_keys(part.items, result.parts[at].items, interval, accepted)
   }
 
   claim every at, part in score.parts {
@@ -92,6 +135,23 @@ pub proof fn up_and_back_restores_the_score(
   }
 }
 
+// A symbol whose own section's key isn't replaced comes out as if no key had been accepted.
+pub proof fn accepting_leaves_other_sections_alone(
+  start: Score,
+  exact: Score,
+  simpler: Score,
+  interval: Interval,
+  accepted: [Tonality],
+) {
+  require exact == transpose(start, interval), simpler == transpose(start, interval, accepted)
+  claim every index, part in start.parts {
+    every at in 0..part.items.size {
+      (section_of(part.items, at) is some(key) and is_replaced(key, interval, accepted))
+        or simpler.parts[index].items[at] == exact.parts[index].items[at]
+    }
+  }
+}
+
 proof fn items_come_back(start: [Item], there: [Item], back: [Item], up: Interval, down: Interval) {
   require down.letters == -up.letters and down.semitones == -up.semitones
   require items_are_apart(start, there, up) and items_are_apart(there, back, down)
@@ -104,6 +164,7 @@ fn transpose_items(items: [Item], interval: Interval, accepted: [Tonality]) -> L
   claim notes_move_by(items, result, interval.semitones)
   claim if ties.share_spelling(items) { ties.share_spelling(result) }
   claim if accepted.is_empty() { items_are_apart(items, result, interval) }
+  claim items_follow_keys(items, result, interval, accepted)
 
   var moved = List<Item>(), of_section = interval, of_open_tie: Interval? = none
   for at, item in items {
@@ -124,6 +185,17 @@ fn transpose_items(items: [Item], interval: Interval, accepted: [Tonality]) -> L
         and items_are_apart(items[..at], moved, interval)
     }
 
+    invariant of_section.fifths() == fifths_for(key_before(items, at), interval, accepted)
+    invariant (of_open_tie is none) == (ties.open_tie(items, at) is none)
+    invariant if of_open_tie is some(held) and ties.open_tie(items, at) is some(start) {
+      held.fifths() == fifths_for(key_before(items, start), interval, accepted)
+    }
+
+    invariant every done in 0..at {
+      fifths = fifths_for(section_of(items, done), interval, accepted)
+      is_moved(items[done], moved[done], interval.semitones, fifths)
+    }
+
     if item.symbol is :key(key) { of_section = section_interval(key, interval, accepted) }
 
     var of_item = of_section
@@ -139,6 +211,9 @@ fn transpose_items(items: [Item], interval: Interval, accepted: [Tonality]) -> L
 }
 
 fn section_interval(key: Tonality, interval: Interval, accepted: [Tonality]) -> Interval {
+  claim result.semitones == interval.semitones
+  claim result.fifths() == fifths_for(key, interval, accepted)
+
   exact = key.moved(interval)
   if exact.simpler_equivalent() is some(simpler) and accepted.has(simpler) {
     return Interval { ..interval, letters: interval.letters + exact.letters_to_simplest() }
@@ -148,7 +223,7 @@ fn section_interval(key: Tonality, interval: Interval, accepted: [Tonality]) -> 
 }
 
 fn move_symbol(symbol: Symbol, interval: Interval) -> Symbol {
-  claim symbols_are_apart(symbol, result, interval)
+  claim symbols_are_apart(symbol, result, interval.semitones, interval.fifths())
 
   match symbol {
     :note(note) => :note(Note { ..note, pitch: note.pitch.moved(interval) })

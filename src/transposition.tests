@@ -34,6 +34,11 @@ test "a simpler key is used only where it's accepted" {
     == "key G#m\n[D#7] B4/4\nkey Ab\n[Eb7/G] C5/4\nkey C#\nC#5/4"
 }
 
+test "an accepted key applies each time that it comes, in every part, and not to its relative" {
+  expect transposed("key E\nE4/4\nkey C#m\nE4/4\nkey E\nE4/4\npart B\nkey E\n[E]", up("M3"), ["Ab"])
+    == "key Ab\nAb4/4\nkey E#m\nG#4/4\nkey Ab\nAb4/4\npart B\nkey Ab\n[Ab]"
+}
+
 test "accepting a key that's no simpler changes nothing" {
   expect transposed("key C\nC4/4", up("A4"), ["Gb"]) == "key F#\nF#4/4"
   expect transposed("key C\nC4/4", up("m2"), ["C#"]) == "key Db\nDb4/4"
@@ -44,6 +49,8 @@ test "a tie keeps its spelling into a simpler key, and out of it" {
     == "key G#m\nG#4/2~ |\nkey Ab\n[Ab] G#4/2~ | G#4/4 Ab4/4"
   expect transposed("key E\nE4/2~ |\nkey Em\nE4/4 E4/4", up("M3"), ["Ab"])
     == "key Ab\nAb4/2~ |\nkey G#m\nAb4/4 G#4/4"
+  expect transposed("key C\nE4/1~\nkey E\n[E] E4/1~\nkey A\nE4/4 E4/4", up("M3"), ["Ab", "Db"])
+    == "key E\nG#4/1~\nkey Ab\n[Ab] G#4/1~\nkey Db\nG#4/4 Ab4/4"
 }
 
 test "up and back through a file restores the text" (
