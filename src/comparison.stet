@@ -15,6 +15,16 @@ pub type Comparison { pub readonly old_score: Score, pub readonly new_score: Sco
 pub data Disagreement {}
 
 pub fn Comparison.of(text: Str, destination: Destination, accepted: [Tonality] = []) -> Comparison {
+  // Both scores come from this text, by the interval that was asked for.
+  claim if succeeds {
+    any Legacy.read_score(read_text) returned original {
+      interval = destination.interval_from(original)
+      read_text == text
+        and result.new_score == transposition.transpose(original, interval, accepted)
+        and Legacy.transpose(text, interval.semitones) returned result.old_score
+    }
+  }
+
   original = Legacy.read_score(text)
   for part in original.parts { ties.check_spelling(part.items) }
 

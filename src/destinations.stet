@@ -6,6 +6,8 @@ import ./scores { Mistake, Score }
 pub type Destination = interval(Interval) | key(Tonality)
 
 pub fn Destination.interval_from(self, score: Score) -> Interval {
+  claim if self is :interval(interval) { succeeds and result == interval }
+
   match self {
     :interval(interval) => interval
     :key(target) => interval_from_opening_key(score, target)

@@ -37,7 +37,23 @@ fn parse_interval(name: Str) -> Interval {
   Interval.parse(name) else fail BadOption { reason: "{name} isn't an interval such as m3 or P5" }
 }
 
+// Just one of --up, --down and --to was given, and it names this destination.
+spec fn Options.asks_for(self, destination: Destination) -> Bool {
+  match destination {
+    :key(key) => @to == key and @up is none and @down is none
+    :interval(interval) => @to is none and match (@up, @down) {
+      (some(name), none) => Interval.parse(name) == interval
+      (none, some(name)) => Interval.parse(name) is some(upward)
+        and interval.letters == -upward.letters
+        and interval.semitones == -upward.semitones
+      else => false
+    }
+  }
+}
+
 fn Options.destination(self) -> Destination {
+  claim if succeeds { @asks_for(result) }
+
   match (@up, @down, @to) {
     (some(name), none, none) => :interval(parse_interval(name))
     (none, some(name), none) => :interval(parse_interval(name).reversed())
@@ -47,6 +63,15 @@ fn Options.destination(self) -> Destination {
 }
 
 fn transpose_file(file: cli.FileOrDash, options: Options) -> Comparison {
+  claim if succeeds {
+    any Comparison.of(text, destination, accepted) returned both {
+      result == both
+        and options.asks_for(destination)
+        and accepted == options.accepted
+        and any io.Reader.read_all returned bytes { bytes == text.bytes }
+    }
+  }
+
   destination = options.destination()
   bytes = io.reader_or_stdin(file.path()).read_all()
   text = bytes.utf8() else fail not_utf8(bytes)
@@ -59,7 +84,20 @@ fn not_utf8(bytes: [u8]) -> Mistake {
   Mistake { line: at + 1, reason: "the text isn't UTF-8" }
 }
 
+// Standard output holds this command's view of `both`, and nothing else.
+spec fn Command.has_printed(self, options: Options, both: Comparison) -> Bool {
+  match self {
+    :shift(_, given) => given == options and io.printed() == "{both.new_score}".bytes
+    :page(_, given) => given == options and io.printed() == reports.page(both.new_score).bytes
+    :compare(_, given) => given == options and io.printed() == reports.compare(both).bytes
+  }
+}
+
 fn run(command: Command) {
+  claim if succeeds {
+    any transpose_file(_, options) returned both { command.has_printed(options, both) }
+  }
+
   :shift(file, options) | :page(file, options) | :compare(file, options) = command
   both = transpose_file(file, options)
   io.write_stdout(match command {
@@ -74,6 +112,10 @@ fn run(command: Command) {
 }
 
 fn main() -> u8 {
+  claim if result == 0 and cli.read<Command> never failed {
+    any cli.read<Command> returned asked { run(asked) returned _ }
+  }
+
   // Music is only printed once it has been found to sound like the old transposition.
   claim before io.write_stdout(_) { Comparison.of returned _ }
   claim never uses Stdout except [io.write_stdout, cli.read, cli.report]  // cli prints the help.

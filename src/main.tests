@@ -1,5 +1,7 @@
 // These tests run the real main, and the real Python, on a simulated machine.
+import sim
 import server/scenarios { CommandResult, run_command }
+import ./helpers { Step, note_list }
 import ./legacy { Legacy }
 
 const duet = """
@@ -36,6 +38,18 @@ test "shift writes every part in the new key, and back again" with scenarios {
     expect run_command("shift duet --up m3") == CommandResult { stdout }
     expect run_command("shift duet --to Fm") == CommandResult { stdout }
     expect run_command("shift - --down m3", input: stdout) == CommandResult { stdout: duet }
+  })
+}
+
+test "shift goes by a named interval either way, and back" (steps: List<Step>, goes_up: Bool)
+    with scenarios {
+  input = note_list(steps)
+  interval = sim.one_of(["P1", "A1", "d2", "m2", "A2", "M3", "A4", "d5", "M7", "m10"])
+  (away, back) = if goes_up { ("--up", "--down") } else { ("--down", "--up") }
+  with_tool(() => {
+    there = run_command("shift - {away} {interval}", input: input)
+    expect there.exit_code == 0
+    expect run_command("shift - {back} {interval}", input: there.stdout).stdout == input
   })
 }
 
