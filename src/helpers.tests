@@ -37,7 +37,7 @@ pub type Step =
   | rest
   | new_part
 
-NoteName is Shown {
+pub NoteName is Shown {
   fn text(self) -> Text { "{@letter.text}{["bb", "b", "", "#", "##"][@sharps + 2]}" }
 }
 

@@ -1,7 +1,7 @@
 // These tests run the real main, and the real Python, on a simulated machine.
 import sim
 import server/scenarios { CommandResult, run_command }
-import ./helpers { Step, note_list }
+import ./helpers { NoteName, Step, note_list }
 import ./legacy { Legacy }
 
 const duet = """
@@ -50,6 +50,21 @@ test "shift goes by a named interval either way, and back" (steps: List<Step>, g
     there = run_command("shift - {away} {interval}", input: input)
     expect there.exit_code == 0
     expect run_command("shift - {back} {interval}", input: there.stdout).stdout == input
+  })
+}
+
+test "--to opens the score in that key, and --to the old key restores the file" (
+  home: NoteName,
+  target: NoteName,
+  is_minor: Bool,
+  steps: List<Step>,
+) with scenarios {
+  mode = if is_minor { "m" } else { "" }
+  input = "part Tacet\npart Voice\nkey {home}{mode}\nC4/1\n{note_list(steps)}"
+  with_tool(() => {
+    there = run_command("shift - --to {target}{mode}", input: input)
+    expect there.stdout.starts_with("part Tacet\npart Voice\nkey {target}{mode}\n")
+    expect run_command("shift - --to {home}{mode}", input: there.stdout).stdout == input
   })
 }
 

@@ -86,6 +86,7 @@ pub fn Spelling.moved(self, interval: Interval) -> Spelling {
 // tritone the same way twice, and come back in another octave.
 pub fn Spelling.interval_to(self, target: Spelling) -> Interval {
   claim @moved(result) == target and -3 <= result.letters <= 3
+  claim @fifths() + result.fifths() == target.fifths()
 
   letters = (Int(target.letter) - Int(@letter) + 3).floor_mod(7) - 3
   start = Pitch { spelling: self, octave: 0 }

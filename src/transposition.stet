@@ -20,7 +20,7 @@ spec fn notes_move_by(from: [Item], to: [Item], semitones: Int) -> Bool {
 }
 
 // Every symbol has moved by exactly this interval, and nothing else has changed.
-spec fn items_are_apart(from: [Item], to: [Item], interval: Interval) -> Bool {
+pub spec fn items_are_apart(from: [Item], to: [Item], interval: Interval) -> Bool {
   from.size == to.size and every at, item in from {
     is_moved(item, to[at], interval.semitones, interval.fifths())
   }
