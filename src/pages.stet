@@ -1,7 +1,9 @@
 // A part as its player sees it: in bars, with only the accidentals that are needed.
 import ./keys { Tonality }
 import ./pitches { Spelling }
-import ./scores { Item, Note, Symbol }
+import ./players
+import ./scores { Item, Note, Symbol, key_before }
+import ./ties
 
 pub data Mark { symbol: Symbol, has_accidental: Bool }
 pub data Bar { marks: List<Mark> = [] }
@@ -30,9 +32,56 @@ fn Staff.place(edit self, note: Note) -> Bool {
   not is_held
 }
 
+// The staff knows what every player assumes on this line, or else that they disagree.
+spec fn Staff.follows_players(self, items: [Item], marks: [Mark], line: Int) -> Bool {
+  kept = players.sharps_assumed(items, marks, marks.size, line, :keeps_tied_sign)
+  forgotten = players.sharps_assumed(items, marks, marks.size, line, :forgets_tied_sign)
+  match @overrides.get(line) {
+    none => kept == forgotten and kept == players.signature_on(@key.signs(), line)
+    some(:sharps(sharps)) => kept == forgotten and kept == sharps
+    some(:in_doubt) => kept != forgotten
+  }
+}
+
 pub fn lay_out(items: [Item]) -> List<Bar> {
-  var bars = List<Bar>(), bar = Bar {}, staff = Staff {}, has_music = false
-  for item in items {
+  claim marks_in(result) == without_barlines(mark_accidentals(items))
+
+  into_bars(mark_accidentals(items))
+}
+
+pub spec fn marks_in(bars: [Bar]) -> [Mark] { bars.flat_map(bar => bar.marks) }
+
+spec fn without_barlines(marks: [Mark]) -> [Mark] {
+  marks.filter(mark => mark.symbol is not :barline)
+}
+
+fn mark_accidentals(items: [Item]) -> List<Mark> {
+  claim result.size == items.size and every at, item in items { result[at].symbol == item.symbol }
+  claim if ties.share_spelling(items) { players.has_just_the_needed_signs(items, result) }
+
+  var marks = List<Mark>(), staff = Staff {}
+  for at, item in items {
+    invariant marks.size == at and every done in 0..at { marks[done].symbol == items[done].symbol }
+    invariant staff.key.signs() == (key_before(items, at)?.signs() else 0)
+    invariant staff.is_in_tie == players.is_held(items, at)
+    invariant if ties.share_spelling(items) {
+      every line: Int { staff.follows_players(items, marks, line) }
+    }
+
+    invariant if ties.share_spelling(items) and ties.note_before(items, at) is some(last) {
+      line = last.pitch.line()
+      if staff.overrides.get(line) is some(:in_doubt) {
+        players.sharps_assumed(items, marks, at, line, :keeps_tied_sign)
+          == last.pitch.spelling.sharps
+      }
+    }
+
+    invariant if ties.share_spelling(items) {
+      every done in 0..at {
+        marks[done].has_accidental == players.needs_sign(items, marks, done)
+      }
+    }
+
     var has_accidental = false
     match item.symbol {
       :note(note) => has_accidental = staff.place(note)
@@ -41,10 +90,23 @@ pub fn lay_out(items: [Item]) -> List<Bar> {
       :chord(_) | :rest(_) => {}
     }
 
+    marks.push(Mark { symbol: item.symbol, has_accidental })
+  }
+
+  marks
+}
+
+fn into_bars(take marks: List<Mark>) -> List<Bar> {
+  claim marks_in(result) == without_barlines(old marks)
+
+  var bars = List<Bar>(), bar = Bar {}, has_music = false
+  for at, mark in take marks {
+    invariant marks_in(bars) + bar.marks == without_barlines((old marks)[..at])
+
     // An opening or doubled barline doesn't make a bar, or the bar numbers would be off.
-    if item.symbol is not :barline {
-      bar.marks.push(Mark { symbol: item.symbol, has_accidental })
-      if item.symbol is :note(_) | :rest(_) { has_music = true }
+    if mark.symbol is not :barline {
+      if mark.symbol is :note(_) | :rest(_) { has_music = true }
+      bar.marks.push(mark)
     } else if has_music {
       bars.push(replace(edit bar, Bar {}))
       has_music = false

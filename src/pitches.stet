@@ -53,6 +53,9 @@ pub fn Spelling.pitch_class(self) -> Int { (@letter.semitones + @sharps).floor_m
 // Counts lines and spaces up from C0.
 pub fn Pitch.staff_position(self) -> Int { 7 * @octave + Int(@spelling.letter) }
 
+// The same, for claims.
+pub spec fn Pitch.line(self) -> Int { 7 * @octave + Int(@spelling.letter) }
+
 pub spec fn are_apart(from: Pitch, to: Pitch, interval: Interval) -> Bool {
   (a, b, octaves) = (from.spelling, to.spelling, to.octave - from.octave)
   7 * octaves + Int(b.letter) - Int(a.letter) == interval.letters
