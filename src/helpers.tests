@@ -8,6 +8,13 @@ pub fn down(name: Str) -> Interval { up(name).reversed() }
 
 pub fn key_of(name: Str) -> Tonality { Tonality.read(name) else panic("not a key") }
 
+// Every key that can be offered as a simpler equivalent.
+pub fn simpler_keys() -> List<Tonality> {
+  major = "Gb Db Ab Eb Bb F C G D A E B F#"
+  minor = "Ebm Bbm Fm Cm Gm Dm Am Em Bm F#m C#m G#m D#m"
+  "{major} {minor}".words().map(key_of)
+}
+
 pub fn pitch_of(name: Str) -> Pitch {
   letter = Letter.from_name(name[..1].lower_ascii()) else panic("not a letter")
   octave = name[1..].trim_chars(ascii_set("#b")).to_int() else panic("not an octave")

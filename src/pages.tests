@@ -1,5 +1,8 @@
-import ./helpers { Step, note_list }
+import ./helpers { NoteName, Step, key_of, note_list, simpler_keys, up }
 import ./legacy { Legacy }
+import ./players { Habit }
+import ./scores { Part }
+import ./transposition { transpose }
 
 fn page(key: Str, music: Str) -> Text {
   score = Legacy.read_score("part A\nkey {key}\n{music}")
@@ -26,12 +29,19 @@ test "a tie carries its accidental over the barline, and the next note says whic
   expect page("G", "F#4/2~ | F#4/4 F#4/4") == "(G 1♯) F4/2~ | F4/4 F4/4"
 }
 
+test "a tie into an accepted key stays on its line, and the next note there says which it is" {
+  original = Legacy.read_score("part A\nkey Em\nE4/2~ |\nkey E\nE4/4 E4/4 D#4/4 D#4/4")
+  [part] = transpose(original, up("M3"), [key_of("Ab")]).parts else panic("expected one part")
+  expect lay_out(part.items).map(bar => "{bar}")
+    == ["(G#m 5♯) G4/2~", "(Ab 4♭) G4/4 A4/4 ♮G4/4 G4/4"]
+}
+
 test "opening and doubled barlines make no bars" {
   expect page("C", "| C4/1 | | r/1 |") == "(C) C4/1 | r/1"
 }
 
 // Plays from the printed text alone, and names each note that it plays.
-fn sight_read(bars: [Text]) -> List<Text> {
+fn sight_read(bars: [Text], habit: Habit) -> List<Text> {
   var played = List<Text>(), signature = Map<Text, Text>(), held: Text? = none
   for bar in bars {
     var in_bar = Map<Text, Text>()
@@ -47,6 +57,10 @@ fn sight_read(bars: [Text]) -> List<Text> {
       (sign, line, letter) = (printed[..at], printed[at..], printed[at..at + 1])
       if sign != "" {
         in_bar[line] = sign.replace("♯", "#").replace("♭", "b").replace("♮", "")
+      }
+
+      if habit is :keeps_tied_sign and held is some(name) {
+        in_bar[line] = name[1..].trim_chars(ascii_set("-0123456789"))
       }
 
       signs = in_bar.get(line) else signature.get(letter) else ""
@@ -71,11 +85,51 @@ fn read_signature(word: Str) -> Map<Text, Text> {
   signature
 }
 
-test "a player who reads the page plays the notes of the list" (steps: List<Step>) {
+fn expect_right_notes_from_fewest_signs(part: Part) {
+  notes =
+    part.items.filter_map(item => if item.symbol is :note(note) { "{note.pitch}" } else { none })
+  bars = lay_out(part.items)
+  expect is_played_as(bars, notes)
+
+  for number, bar in bars {
+    for at, mark in bar.marks {
+      if not mark.has_accidental { continue }
+      var erased = copy bars
+      erased[number].marks[at].has_accidental = false
+      expect not is_played_as(erased, notes)
+    }
+  }
+}
+
+fn is_played_as(bars: [Bar], notes: [Text]) -> Bool {
+  printed = bars.map(bar => "{bar}")
+  Habit.all.all(habit => sight_read(printed, habit) == notes)
+}
+
+test "players who read the page play the notes of the list, and need every accidental" (
+  steps: List<Step>,
+) {
   // Repeating the steps puts several notes on each line that they use.
   for part in Legacy.read_score(note_list(steps + steps.reversed())).parts {
-    notes =
-      part.items.filter_map(item => if item.symbol is :note(note) { "{note.pitch}" } else { none })
-    expect sight_read(lay_out(part.items).map(bar => "{bar}")) == notes
+    expect_right_notes_from_fewest_signs(part)
   }
+}
+
+test "the same holds where a tie runs into an accepted key, or out of one" (
+  tied: NoteName,
+  has_barline: Bool,
+  goes_in: Bool,
+  steps: List<Step>,
+) {
+  // A major third up, E becomes G#, which gives way to Ab, and Em becomes G#m, which stays.
+  (first, second) = if goes_in { ("Em", "E") } else { ("E", "Em") }
+  barline = if has_barline { "|" } else { "" }
+  tie = "key {first}\n{tied}4/2~ {barline}\nkey {second}\n{tied}4/4"
+
+  // A scale follows, so some note falls on the tie's line.
+  music = "part A\n{tie} {tied}4/4 B3/4 C4/4 D4/4 E4/4 F4/4 G4/4 A4/4 B4/4 C5/4\n"
+  original = Legacy.read_score(music + note_list(steps + steps.reversed()))
+  score = transpose(original, up("M3"), simpler_keys())
+  expect "{score}".contains("key Ab\n") and "{score}".contains("key G#m\n")
+  for part in score.parts { expect_right_notes_from_fewest_signs(part) }
 }
