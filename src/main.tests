@@ -161,6 +161,17 @@ test "a note that the transposition takes out of range is flagged" with scenario
   })
 }
 
+test "each part is flagged by its own range" with scenarios {
+  input = "part Voice\nrange A3 E5\nkey C\nC3/2 | E5/2\npart Bass\nrange E2 G4\nkey C\nC3/2 G4/2"
+  with_tool(() => {
+    expect run_command("shift - --up m2", input: input).stderr.lines() == [
+      "transposer: Voice, bar 1: Db3 is below the range A3 to E5",
+      "transposer: Voice, bar 2: F5 is above the range A3 to E5",
+      "transposer: Bass, bar 1: Ab4 is above the range E2 to G4",
+    ]
+  })
+}
+
 test "compare reports each part's sound, accidentals, range and appearance" with scenarios {
   stdout = """
     Violin

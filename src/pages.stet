@@ -51,11 +51,11 @@ pub fn lay_out(items: [Item]) -> List<Bar> {
 
 pub spec fn marks_in(bars: [Bar]) -> [Mark] { bars.flat_map(bar => bar.marks) }
 
-spec fn without_barlines(marks: [Mark]) -> [Mark] {
+pub spec fn without_barlines(marks: [Mark]) -> [Mark] {
   marks.filter(mark => mark.symbol is not :barline)
 }
 
-fn mark_accidentals(items: [Item]) -> List<Mark> {
+pub fn mark_accidentals(items: [Item]) -> List<Mark> {
   claim result.size == items.size and every at, item in items { result[at].symbol == item.symbol }
   claim if ties.share_spelling(items) { players.has_just_the_needed_signs(items, result) }
 

@@ -1,7 +1,9 @@
 // Finds the notes that an instrument can't play.
-import ./pages
+part proofs/ranges
+
+import ./pages { Mark }
 import ./pitches { Pitch }
-import ./scores { InstrumentRange, Part }
+import ./scores { InstrumentRange, Item, Part, Symbol }
 
 pub type Side = below | above
 pub data Flag { bar: Int, pitch: Pitch, side: Side, range: InstrumentRange }
@@ -17,11 +19,47 @@ fn side_outside(range: InstrumentRange, pitch: Pitch) -> Side? {
   none
 }
 
+// The symbol's pitch, if it's a note that the instrument can't play.
+spec fn unplayable(symbol: Symbol, range: InstrumentRange) -> [Pitch] {
+  :note(note) = symbol else return []
+  if range.lowest.height() <= note.pitch.height() <= range.highest.height() { return [] }
+  [note.pitch]
+}
+
+spec fn unplayable_marks(marks: [Mark], range: InstrumentRange) -> [Pitch] {
+  marks.flat_map(mark => unplayable(mark.symbol, range))
+}
+
+spec fn unplayable_items(items: [Item], range: InstrumentRange) -> [Pitch] {
+  items.flat_map(item => unplayable(item.symbol, range))
+}
+
 pub fn flags(part: Part) -> List<Flag> {
+  // There's one flag for each note outside the range, in order, and no other.
+  claim if part.range is some(range) {
+    result.map(flag => flag.pitch) == unplayable_items(part.items, range)
+  }
+
+  claim every flag in result {
+    part.range == flag.range
+      and (flag.side is :below) == (flag.pitch.height() < flag.range.lowest.height())
+  }
+
   range = part.range else return []
+  bars = pages.lay_out(part.items)
+  prove unplayable_marks(pages.marks_in(bars), range) == unplayable_items(part.items, range) by {
+    barlines_are_playable(part.items, pages.mark_accidentals(part.items), range)
+  }
+
   var found = List<Flag>()
-  for at, bar in pages.lay_out(part.items) {
-    for mark in bar.marks {
+  for at, bar in bars {
+    invariant found.map(flag => flag.pitch) == unplayable_marks(pages.marks_in(bars[..at]), range)
+
+    for done, mark in bar.marks {
+      invariant found.map(flag => flag.pitch)
+        == unplayable_marks(pages.marks_in(bars[..at]), range)
+          + unplayable_marks(bar.marks[..done], range)
+
       if mark.symbol is :note(note) and side_outside(range, note.pitch) is some(side) {
         found.push(Flag { bar: at + 1, pitch: note.pitch, side, range })
       }

@@ -1,4 +1,8 @@
+import sim
+import server/scenarios { run_command }
+import ./helpers { MiddleOctave, NoteName, Step, note_list }
 import ./legacy { Legacy }
+import ./main
 
 fn flagged(range: Str, music: Str) -> List<Text> {
   flags(Legacy.read_score("part A\n{range}\nkey C\n{music}").parts[0]).map(flag => "{flag}")
@@ -17,3 +21,69 @@ test "a semitone beyond either end is flagged, in each bar where it's held" {
 }
 
 test "a part with no range has no flags" { expect flagged("", "C-1/4 G9/4").is_empty() }
+
+// The rest is a plain model, which reads a note list's text and shares no code with the command.
+fn piano_key(name: Str) -> Int {
+  octave = name[1..].trim_chars(ascii_set("#b")).to_int() else panic("a pitch has an octave")
+  white_key = "C.D.EF.G.A.B".find(name[0]) else panic("a pitch has a letter")
+  12 * octave + white_key + name.count("#") - name.count("b")
+}
+
+// Returns each part's name with its flags.
+fn model_flags(text: Str) -> List<(Text, List<Text>)> {
+  text.split_text("part ").list()[1..].map(part => {
+    lines = part.lines()
+    (copy lines[0], model_part_flags(lines[1..]))
+  })
+}
+
+fn model_part_flags(lines: [Str]) -> List<Text> {
+  ["range", low, high] = lines[0].words().list() else return []
+  var found = List<Text>(), bar = 1, has_music = false
+  for line in lines[1..] {
+    for word in line.cut('%').0.words() {
+      if word == "|" and has_music { (bar, has_music) = (bar + 1, false) }
+      if word.starts_with("[") or not word.contains("/") { continue }
+      has_music = true
+      name = word.cut('/').0
+      if name == "r" or piano_key(low) <= piano_key(name) <= piano_key(high) { continue }
+      side = if piano_key(name) < piano_key(low) { "below" } else { "above" }
+      found.push("bar {bar}: {name} is {side} the range {low} to {high}")
+    }
+  }
+
+  found
+}
+
+data Instrument { ends: [(NoteName, MiddleOctave); 2], steps: List<Step> }
+
+fn Instrument.written(self, name: Str) -> Text {
+  ends = @ends.map(((note, octave)) => "{note}{octave}").sorted_by(end => piano_key(end))
+  note_list(@steps).replace("Violin\nrange G3 E7", "{name}\nrange {ends.join(" ")}")
+}
+
+test "each command flags just the notes that each part can't play" (
+  viola: Instrument,
+  cello: Instrument,
+) with scenarios {
+  input = viola.written("Viola") + "\n" + cello.written("Cello")
+  options = sim.one_of(["--up P1", "--up m3", "--down A2", "--to G#m", "--up A4 --accept Bb"])
+  scenarios.run(main.main, autostart: false, () => {
+    parts = model_flags(run_command("shift - {options}", input: input).stdout)
+    expect parts.size >= 2
+
+    warnings = parts.flat_map(((name, lines)) => lines.map(line => "transposer: {name}, {line}"))
+    for command in ["shift", "page", "compare"] {
+      outcome = run_command("{command} - {options}", input: input)
+      expect outcome.exit_code == 0 and flags_in(outcome.stderr) == warnings
+      if command == "compare" {
+        reports = outcome.stdout.split_text("\n\n").list()
+        for at, (_, lines) in parts { expect flags_in(reports[at]) == lines }
+      }
+    }
+  })
+}
+
+fn flags_in(output: Str) -> List<Text> {
+  output.lines().filter(line => line.contains(" the range ")).map(line => copy line.trim())
+}
