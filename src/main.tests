@@ -134,6 +134,17 @@ test "a simpler key is offered until it's accepted" with scenarios {
   })
 }
 
+test "an unused key and a triple sharp are only warnings" with scenarios {
+  with_tool(() => {
+    outcome = run_command("shift - --up M3 --accept Db", input: "part A\nkey C\nD##4/1")
+    expect outcome.exit_code == 0 and outcome.stdout == "part A\nkey E\nF###4/1"
+    expect outcome.stderr.lines() == [
+      "transposer: Db isn't a simpler equivalent of any key here",
+      "transposer: line 3: F###4/1 needs more than a double sharp or flat",
+    ]
+  })
+}
+
 test "page shows the bars as they're printed" with scenarios {
   stdout = """
     Violin
