@@ -46,8 +46,6 @@ fn interval_from_opening_key(score: Score, target: Tonality) -> Interval {
     invariant first_key_of_parts(score.parts, index) is none
 
     for at, item in part.items {
-      invariant first_key(part.items, at) is none
-
       :key(opening) = item.symbol else continue
       prove every n in at + 1..=part.items.size { first_key(part.items, n) == opening }
       prove every n in index + 1..=score.parts.size {
@@ -85,8 +83,5 @@ pub proof fn to_a_key_and_back_restores_the_score(
 
   first_key_of_parts_moves(start.parts, there.parts, away, start.parts.size)
   prove opening_key(there) is some(key) and key.tonic.fifths() == target.tonic.fifths()
-  prove opening_key(there) == target
-  prove returning.fifths() == -away.fifths()
-  prove returning.letters == -away.letters and returning.semitones == -away.semitones
   transposition.up_and_back_restores_the_score(start, there, back, away, returning)
 }
