@@ -14,6 +14,7 @@
 2. Tied notes always share one spelling.
 3. Transposing up and back restores my spelling, unless I have accepted a simpler equivalent key.
 4. A player who follows the key signature, the ties and the bar's accidentals plays the right notes.
+   No accidental is printed that every such player could do without.
 5. Every note outside an instrument's range is flagged, and no other.
 
 ## Other rules
@@ -21,6 +22,8 @@
 - Notes and ranges are both at written pitch. A range includes its ends, and goes by sound.
 - An accepted key respells its sections' notes and chord symbols, in every part. A note that's tied
   into or out of such a section keeps the spelling of the tie's start.
+- A key has one simpler equivalent. Where six sharps or six flats would both do, a sharp key gets
+  the sharps and a flat key the flats.
 - Accepting a key that the result doesn't have is only a warning.
 - A triple sharp or flat is written out, since respelling it would break rule 3.
 - An accidental lasts to the next barline or key change, in its own octave.

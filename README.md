@@ -53,15 +53,31 @@ own sharps or flats,** whatever the key or the bar. `r` is a rest, and chord sym
 
 ## How sure it is
 
-**Proved,** of a score once it has been read:
+The proofs start from the score that the Python reader returns, and stop where symbols become text.
+
+**Proved:**
 - Every note moves by exactly the interval's semitones, and keeps its length and its tie.
 - Tied notes share one spelling, even across a change to an accepted key.
-- With no key accepted, going by an interval and back gives the score that you started with.
+- Every note, chord symbol and key is spelled by the interval, except in a section whose key gives
+  way to one that you accepted. There they all move as that key does. A tie goes with the section
+  that it starts in. Everything else comes out just as it would with no key accepted.
 - Just the keys with more than six signs have a simpler equivalent. It sounds the same and has six
   or fewer.
+- With no key accepted, going by an interval and back gives the score that you started with. So
+  does `--to` a key, which opens the score in that key, and then `--to` the old one.
+- When `shift` succeeds, it has printed that transposition of what it read, for the options that it
+  was given, and nothing else. `page` and `compare` print their reports of the same score.
+- In the new version, a note has an accidental just when a player would misread it without one,
+  whether or not they carry a tied-over sign through the bar. Cutting it into bars loses no note.
+- A part's list of flags has each note that's outside its range, on the right side, and no other.
 
 **Checked on every run:** each note, chord symbol and key sounds the same as in the old
-transposition. Otherwise no music is printed.
+transposition. It's proved that otherwise no music is printed, and the exit code is 3.
 
-**Only tested:** the Python, reading options and writing text (so also the trip up and back through
-a file), where accepted keys apply, the accidentals on the page and their counts, and the range flags.
+**Only tested:**
+- The Python, and that a correct note list isn't refused.
+- Opening the file, reading the options, and what names such as `m3` and `F#m` mean.
+- Writing symbols as text, and so the trip there and back through a file.
+- Where a page's bars end, and the bar numbers on pages and flags.
+- That each part's flags are printed, and the other warnings.
+- The old version's page, the counts of accidentals, and the rest of what `compare` says.
