@@ -119,7 +119,7 @@ fn main() -> u8 {
   // Music is only printed once it has been found to sound like the old transposition.
   claim before io.write_stdout(_) { Comparison.of returned _ }
   claim never uses Stdout except [io.write_stdout, cli.read, cli.report]  // cli prints the help.
-  claim if (Comparison.of failed Disagreement) { result == 3 and io.write_stdout never called }
+  claim if Comparison.of failed Disagreement {} { result == 3 and io.write_stdout never called }
 
   command = cli.read<Command>("transposer") catch e { return cli.report(e) }
   run(command) catch failure {
