@@ -172,6 +172,22 @@ test "a note that the transposition takes out of range is flagged" with scenario
   })
 }
 
+test "a bar that holds only a chord symbol is a bar" with scenarios {
+  input = "part Bass\nrange E2 G4\nkey Dm\n[Dm] D3/2 | [Gm] | [A7] | [Dm] E2/2 |\n"
+  stdout = """
+    Bass
+      bar 1: (Cm 3♭) [Cm] C3/2
+      bar 2: [Fm]
+      bar 3: [G7]
+      bar 4: [Cm] D2/2
+
+    """
+  stderr = "transposer: Bass, bar 4: D2 is below the range E2 to G4\n"
+  with_tool(() => {
+    expect run_command("page - --down M2", input: input) == CommandResult { stdout, stderr }
+  })
+}
+
 test "each part is flagged by its own range" with scenarios {
   input = "part Voice\nrange A3 E5\nkey C\nC3/2 | E5/2\npart Bass\nrange E2 G4\nkey C\nC3/2 G4/2"
   with_tool(() => {
