@@ -40,6 +40,43 @@ test "opening and doubled barlines make no bars" {
   expect page("C", "| C4/1 | | r/1 |") == "(C) C4/1 | r/1"
 }
 
+type Music = note | rest | chord
+type Divider = single | doubled | key_first | key_next | key_between
+data DrawnBar { first: Music, others: List<Music>, divider: Divider }
+
+table written(music: Music) -> Str {
+  :note  => "C4/4"
+  :rest  => "r/4"
+  :chord => "[G7]"
+}
+
+table barline_text(divider: Divider) -> Str {
+  :single      => " | "
+  :doubled     => " | | "
+  :key_first   => "\nkey C\n| "
+  :key_next    => " |\nkey C\n"
+  :key_between => " |\nkey C\n| "
+}
+
+// The note list is made from its bars, so the answer doesn't depend on a rule for finding them.
+test "a page has the bars that the arranger wrote, whatever they hold" (
+  drawn: List<DrawnBar>,
+  opening: Divider?,
+  has_last_barline: Bool,
+) {
+  var text = "", bars = List<Text>()
+  if opening is some(divider) { text.add(barline_text(divider)) }
+  for bar in drawn {
+    music = "{written(bar.first)} {bar.others.map(each => written(each)).join(" ")}"
+    bars.push(music.trim())
+    text.add(music + barline_text(bar.divider))
+  }
+
+  bars.push("E4/1")
+  text.add(if has_last_barline { "E4/1 |" } else { "E4/1" })
+  expect page("C", text).replace("(C) ", "").replace(" (C)", "") == bars.join(" | ")
+}
+
 // Plays from the printed text alone, and names each note that it plays.
 fn sight_read(bars: [Text], habit: Habit) -> List<Text> {
   var played = List<Text>(), signature = Map<Text, Text>(), held: Text? = none

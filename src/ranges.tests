@@ -43,8 +43,8 @@ fn model_part_flags(lines: [Str]) -> List<Text> {
   for line in lines[1..] {
     for word in line.cut('%').0.words() {
       if word == "|" and has_music { (bar, has_music) = (bar + 1, false) }
+      if word.starts_with("[") or word.contains("/") { has_music = true }
       if word.starts_with("[") or not word.contains("/") { continue }
-      has_music = true
       name = word.cut('/').0
       if name == "r" or piano_key(low) <= piano_key(name) <= piano_key(high) { continue }
       side = if piano_key(name) < piano_key(low) { "below" } else { "above" }
