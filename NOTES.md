@@ -31,5 +31,6 @@
   line in the bar always gets one.
 - Key signatures and chord symbols don't count as accidentals.
 - Bars are numbered from 1, a pickup included. Their lengths aren't checked.
+- A note, a rest or a chord symbol is enough to make a bar. An opening or doubled barline is not.
 - A transposition that would take a note below C-1 or above G9 is refused, as the old one is.
 - A chord symbol with an unknown quality is refused, so that `[Do7]` isn't read as a chord on D.

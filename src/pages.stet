@@ -105,7 +105,7 @@ fn into_bars(take marks: List<Mark>) -> List<Bar> {
 
     // An opening or doubled barline doesn't make a bar, or the bar numbers would be off.
     if mark.symbol is not :barline {
-      if mark.symbol is :note(_) | :rest(_) { has_music = true }
+      if is_music(mark.symbol) { has_music = true }
       bar.marks.push(mark)
     } else if has_music {
       bars.push(replace(edit bar, Bar {}))
@@ -115,6 +115,12 @@ fn into_bars(take marks: List<Mark>) -> List<Bar> {
 
   if not bar.marks.is_empty() { bars.push(bar) }
   bars
+}
+
+// Any of these makes a bar. A chord symbol does too, since a guitar's part may have nothing else.
+table is_music(symbol: Symbol) -> Bool {
+  :note(_) or :rest(_) or :chord(_) => true
+  :key(_) or :barline               => false
 }
 
 fn accidental(sharps: Int) -> Text {
