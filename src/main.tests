@@ -68,6 +68,14 @@ test "--to opens the score in that key, and --to the old key restores the file" 
   })
 }
 
+test "--to goes the nearer way, however far apart the keys' spellings are" with scenarios {
+  input = "part Voice\nrange A3 E5\nkey Ebm\nBb4/1"
+  with_tool(() => {
+    expect run_command("shift - {each("--to Bbm", "--to A#m --accept Bbm")}", input: input)
+      == CommandResult { stdout: "part Voice\nrange A3 E5\nkey Bbm\nF4/1" }
+  })
+}
+
 test "a mistake in the note list exits with 1" with scenarios {
   with_tool(() => {
     expect run_command("shift - --up M2", input: "\npart")
