@@ -18,7 +18,8 @@ Building needs Python 3.11 or later and a C compiler. Keep the whole out/ folder
 Every command takes a file, or `-` for standard input, and these options:
 
 - `--up INTERVAL` or `--down INTERVAL`, such as `m3`, `M2`, `P5`, `A4` or `d5`.
-- Or `--to KEY`, which takes the file's first key the nearer way, a fourth at most.
+- Or `--to KEY`, which takes the file's first key the nearer way, six semitones at most. A tritone
+  goes the way that's spelled as a fourth, so C goes up to F# and down to Gb.
 - `--accept KEY`, once for each simpler key that you'll take. One is offered whenever a key has more
   than six sharps or flats. In the last example, the refrain is in Db instead of C#.
 

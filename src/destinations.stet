@@ -30,7 +30,7 @@ pub fn Destination.interval_from(self, score: Score) -> Interval {
   }
 
   claim if self is :key(target) and succeeds {
-    -3 <= result.letters <= 3
+    result.is_the_nearer_way()
       and opening_key(score) is some(opening)
       and opening.tonic.fifths() + result.fifths() == target.tonic.fifths()
   }

@@ -85,16 +85,20 @@ pub fn Spelling.moved(self, interval: Interval) -> Spelling {
   Pitch { spelling: self, octave: 0 }.moved(interval).spelling
 }
 
-// Goes whichever way spans fewer letters, so at most a fourth. Going by semitones would take a
-// tritone the same way twice, and come back in another octave.
+// Goes whichever way is nearer in sound. A tritone goes the way that spans fewer letters, since
+// always taking it the same way would come back in another octave.
 pub fn Spelling.interval_to(self, target: Spelling) -> Interval {
-  claim @moved(result) == target and -3 <= result.letters <= 3
+  claim @moved(result) == target and result.is_the_nearer_way()
   claim @fifths() + result.fifths() == target.fifths()
 
   letters = (Int(target.letter) - Int(@letter) + 3).floor_mod(7) - 3
   start = Pitch { spelling: self, octave: 0 }
   end = Pitch { spelling: target, octave: (Int(@letter) + letters).floor_div(7) }
-  Interval { letters, semitones: end.sound() - start.sound() }
+  semitones = end.sound() - start.sound()
+
+  // Sharps and flats can stretch a few letters past a tritone, as from Eb up to A#.
+  extra_octaves = semitones.sign() * ((semitones.abs() + 5) / 12)
+  Interval { letters: letters - 7 * extra_octaves, semitones: semitones - 12 * extra_octaves }
 }
 
 pub proof fn the_way_back_is_the_reverse(a: Spelling, b: Spelling) {
