@@ -85,6 +85,14 @@ test "a mistake in the note list exits with 1" with scenarios {
   })
 }
 
+test "text that isn't UTF-8 is found in an old Mac's file, whose lines end with CR" with scenarios {
+  input = concat(["part Violin\rkey C\rC4/1\rpart Bandone", [0x97], "n\r"])
+  with_tool(() => {
+    expect run_command("shift - --up M2", input: input)
+      == CommandResult { exit_code: 1, stderr: "transposer: line 4: the text isn't UTF-8\n" }
+  })
+}
+
 test "a wrong command line exits with 2" with scenarios {
   (arguments, message) = each(
     ("shift duet", "give just one of"),
