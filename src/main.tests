@@ -93,6 +93,25 @@ test "text that isn't UTF-8 is found in an old Mac's file, whose lines end with 
   })
 }
 
+table LineEnding | text: Str {
+  lf             | "\n"
+  cr             | "\r"
+  cr_lf          | "\r\n"
+}
+
+test "a mistake is reported on its own line, however the lines end" (
+  endings: List<LineEnding>,
+  last: LineEnding,
+) with scenarios {
+  above = "part A\nkey C\n" + endings.map(ending => "C4/1 | % más{ending.text}").join("")
+  mistake = each(concat(["H4/1"]), concat(["C4/1~ r/1"]), concat(["% m", [0xe1], "s"]))
+  with_tool(() => {
+    outcome = run_command("shift - --up M2", input: concat([above, mistake, last.text, "r/1"]))
+    expect outcome.exit_code == 1
+    expect outcome.stderr.starts_with("transposer: line {endings.size + 3}: ")
+  })
+}
+
 test "a wrong command line exits with 2" with scenarios {
   (arguments, message) = each(
     ("shift duet", "give just one of"),
