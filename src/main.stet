@@ -79,7 +79,9 @@ fn transpose_file(file: cli.FileOrDash, options: Options) -> Comparison {
 }
 
 fn not_utf8(bytes: [u8]) -> Mistake {
-  lines = bytes.split('\n').list()
+  // Lines are counted as the reader counts them: each ends with LF, CR or both.
+  with_line_feeds = bytes.replace("\r\n", "\n").replace("\r", "\n")
+  lines = with_line_feeds.split('\n').list()
   at = lines.find_where(line => line.utf8() is none) else panic("some line isn't UTF-8")
   Mistake { line: at + 1, reason: "the text isn't UTF-8" }
 }
