@@ -25,6 +25,9 @@ pub fn Comparison.of(text: Str, destination: Destination, accepted: [Tonality] =
     }
   }
 
+  // Once the old transposition has answered, nothing is blamed on the note list.
+  claim if Legacy.transpose returned _ { succeeds or fails Disagreement }
+
   original = Legacy.read_score(text)
   for part in original.parts { ties.check_spelling(part.items) }
 
