@@ -5,9 +5,20 @@
   rule 3, and leaving it breaks rule 2. So the file is refused, with the line to mend.
 - **What are the saved accidentals measured against?** The old module prints no page. So both
   versions are laid out by the same rules, each in its own key. An old key that nobody prints, such
-  as A# major, gets the signature of its flat equivalent, so that the saving isn't inflated.
+  as A# major, gets the signature of its flat equivalent. That can raise the saving or lower it: the
+  example up an A4 saves 15, where the old key's own signature would give 9. Up a m6, it saves
+  20 in place of 22.
 - **Does a part need several notes at once?** The spec says "a simple note list", so a part is one
   voice. A piano or a bandoneon takes a part for each voice.
+- **Should a repeated `part Violin` continue the first?** It starts a new part, at bar 1 and with no
+  range, so its notes aren't flagged. It could continue the first, or be refused.
+- **Should a part with no range get a warning?** Only `compare` says "none given". So a range that's
+  written on the `part` line becomes part of the name, and `shift` and `page` flag nothing.
+- **Should a pickup be bar 0, as it is in print?** It's bar 1, so the numbers on flags are then one
+  higher than a printed part's. Telling a pickup from a bar would need a time signature.
+- **Should the reader take more chord symbols?** `[N.C.]`, `[Co7]` and `[Cm/maj7]` are refused.
+- **Should a word processor's line break (U+2028) end a line?** The reader takes it as a space.
+  After a `%`, the notes that follow it are part of the comment, and aren't transposed.
 
 ## Rules that must always hold
 1. Every note sounds at exactly the same pitch as in the old transposition.
@@ -24,6 +35,7 @@
   into or out of such a section keeps the spelling of the tie's start.
 - A key has one simpler equivalent. Where six sharps or six flats would both do, a sharp key gets
   the sharps and a flat key the flats.
+- If `--up`, `--down` or `--to` is repeated, the last one counts.
 - Accepting a key that the result doesn't have is only a warning.
 - A triple sharp or flat is written out, since respelling it would break rule 3.
 - An accidental lasts to the next barline or key change, in its own octave.

@@ -64,6 +64,7 @@ The proofs start from the score that the Python reader returns, and stop where s
   that it starts in. Everything else comes out just as it would with no key accepted.
 - Just the keys with more than six signs have a simpler equivalent. It sounds the same and has six
   or fewer.
+- `--to` a key goes the nearer way, and never by more than six semitones.
 - With no key accepted, going by an interval and back gives the score that you started with. So
   does `--to` a key, which opens the score in that key, and then `--to` the old one.
 - When `shift` succeeds, it has printed that transposition of what it read, for the options that it
@@ -78,7 +79,7 @@ transposition. It's proved that otherwise no music is printed, and the exit code
 **Only tested:**
 - The Python, and that a correct note list isn't refused.
 - Opening the file, reading the options, and what names such as `m3` and `F#m` mean.
-- Writing symbols as text, and so the trip there and back through a file.
+- Writing symbols and pages as text, and so the trip there and back through a file.
 - Where a page's bars end, and the bar numbers on pages and flags.
 - That each part's flags are printed, and the other warnings.
 - The old version's page, the counts of accidentals, and the rest of what `compare` says.
