@@ -1,22 +1,11 @@
 # Notes
 
 ## Open questions
-- **What should a tie between two spellings do,** as in `G#4/2~ | Ab4/2`? Respelling one end breaks
-  rule 3, and leaving it breaks rule 2. So the file is refused, with the line to mend.
-- **What are the saved accidentals measured against?** The old module prints no page. So both
-  versions are laid out by the same rules, each in its own key. An old key that nobody prints, such
-  as A# major, gets the signature of its flat equivalent. That can raise the saving or lower it: the
-  example up an A4 saves 15, where the old key's own signature would give 9. Up a m6, it saves
-  20 in place of 22.
-- **Does a part need several notes at once?** The spec says "a simple note list", so a part is one
-  voice. A piano or a bandoneon takes a part for each voice.
 - **Should a repeated `part Violin` continue the first?** It starts a new part, at bar 1 and with no
   range, so its notes aren't flagged. It could continue the first, or be refused.
 - **Should a part with no range get a warning?** Only `compare` says "none given". So a range that's
   written on the `part` line becomes part of the name, and `shift` and `page` flag nothing.
-- **Should a pickup be bar 0, as it is in print?** It's bar 1, so the numbers on flags are then one
-  higher than a printed part's. Telling a pickup from a bar would need a time signature.
-- **Should the reader take more chord symbols?** `[N.C.]`, `[Co7]` and `[Cm/maj7]` are refused.
+- **Should the reader take `[N.C.]`?** It's refused.
 - **Should a word processor's line break (U+2028) end a line?** The reader takes it as a space.
   After a `%`, the notes that follow it are part of the comment, and aren't transposed.
 
@@ -30,6 +19,8 @@
 
 ## Other rules
 - Spacing, comments and ranges are written back as they were.
+- A part is one voice. A piano or a bandoneon takes a part for each voice.
+- A tie between two spellings, as in `G#4/2~ | Ab4/2`, is refused, with the line to mend.
 - Notes and ranges are both at written pitch. A range includes its ends, and goes by sound.
 - An accepted key respells its sections' notes and chord symbols, in every part. A note that's tied
   into or out of such a section keeps the spelling of the tie's start.
@@ -42,7 +33,7 @@
 - The end of a tie gets no accidental. If it differs from what's in force, the next note on that
   line in the bar always gets one.
 - Key signatures and chord symbols don't count as accidentals.
-- Bars are numbered from 1, a pickup included. Their lengths aren't checked.
+- The lengths of bars aren't checked.
 - A note, a rest or a chord symbol is enough to make a bar. An opening or doubled barline is not.
 - A transposition that would take a note below C-1 or above G9 is refused, as the old one is.
 - A chord symbol with an unknown quality is refused, so that `[Do7]` isn't read as a chord on D.

@@ -33,7 +33,10 @@ Every command takes a file, or `-` for standard input, and these options:
         bar 1 old: (Cm 3♭) r/8 G4/8 ♯G4/8 ♮G4/8
         bar 1 new: (Cm 3♭) r/8 G4/8 A4/8 G4/8
 
-Read those bars as you would a staff: that A4 is flat by the key signature.
+Read those bars as you would a staff: that A4 is flat by the key signature. Bars are numbered from
+1, and a pickup is bar 1. The saved accidentals are measured against the old transposition, laid out
+by the same rules in its own keys, except that D#, G# and A# major get the signatures of Eb, Ab
+and Bb.
 
 Notes out of range, simpler keys and triple signs are pointed out on standard error, and the exit
 code stays 0. It's 1 for a mistake in the note list, 2 for a wrong option or a failed read or write,
@@ -51,6 +54,7 @@ and 3 if the two transpositions ever sound different.
 A part has a name, an optional range, and a key before its music. A note is a pitch and a length,
 and `~` ties it to the next. C4 is middle C, and pitches run from C-1 to G9. **Each note names its
 own sharps or flats,** whatever the key or the bar. `r` is a rest, and chord symbols go in brackets.
+Write `[C°7]` and `[Cm(maj7)]`, since `[Co7]` and `[Cm/maj7]` are refused.
 
 ## How sure it is
 

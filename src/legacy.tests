@@ -55,3 +55,9 @@ test "a word that might be misread is refused" {
   word = each("H4/4", "C4", "C04/4", "C#b4/4", "r/4~", "[Do7]", "[Fam]", "[B♭]", "[C/e]", "[C#b5]")
   expect Legacy.read_score("part A\nkey C\n{word}") fails Mistake { line: 3, .. }
 }
+
+test "a diminished seventh and a minor-major seventh are each written one way" {
+  (taken, refused) = each(("[C°7]", "[Co7]"), ("[Cm(maj7)]", "[Cm/maj7]"))
+  expect "{Legacy.read_score("part A\nkey C\n{taken}")}" == "part A\nkey C\n{taken}"
+  expect Legacy.read_score("part A\nkey C\n{refused}") fails Mistake { line: 3, .. }
+}
