@@ -234,6 +234,17 @@ test "each part is flagged by its own range" with scenarios {
   })
 }
 
+test "a repeated part is refused" with scenarios {
+  input = "part First Violin\nrange G3 E7\nkey Dm\nD4/4 A3/4 |\n"
+    + "part Bass\nrange E2 G4\nkey Dm\nD3/2 |\n"
+    + "part First   Violin % refrain\n{each("key D\n", "")}A3/4 G3/4 |\n"
+  stderr = "transposer: line 9: there's already a part named First Violin\n"
+  with_tool(() => {
+    expect run_command("{each("shift", "page", "compare")} - --down M2", input: input)
+      == CommandResult { exit_code: 1, stderr }
+  })
+}
+
 test "compare reports each part's sound, accidentals, range and appearance" with scenarios {
   stdout = """
     Violin
