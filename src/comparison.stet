@@ -3,13 +3,14 @@
 import ./destinations { Destination }
 import ./keys { Tonality }
 import ./legacy { Legacy }
-import ./scores { Part, Score, Symbol }
+import ./scores { Part, Score, Symbol, titles_differ }
 import ./ties
 import ./transposition
 
 pub type Comparison { pub readonly old_score: Score, pub readonly new_score: Score }
   claim scores_sound_alike(@old_score, @new_score)
   claim every part in @new_score.parts { ties.share_spelling(part.items) }
+  claim titles_differ(@new_score.parts)
 
 // The two transpositions don't sound alike, so one of them has a bug.
 pub data Disagreement {}

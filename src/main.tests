@@ -245,6 +245,29 @@ test "a repeated part is refused" with scenarios {
   })
 }
 
+table PartName | written: Str           | printed: Str {
+  plain        | "Violin I"             | "Violin I"
+  spaced       | " Violin\t\u{a0}I % 2" | "Violin I"
+  capitals     | "VIOLIN I"             | "VIOLIN I"
+  joined       | "ViolinI"              | "ViolinI"
+  with_control | "Violin\u{1} I"        | "Violin\u{fffd} I"
+  with_mark    | "Violin\u{200e} I"     | "Violin\u{fffd} I"
+}
+
+test "two parts are refused just when page would print their names alike" with scenarios {
+  (first, second) = (each(PartName.all), each(PartName.all))
+  input = "part {first.written}\npart Bass\npart {second.written}\n"
+  stderr = "transposer: line 3: there's already a part named {second.printed}\n"
+  with_tool(() => {
+    outcome = run_command("page - --up M2", input: input)
+    if first.printed == second.printed {
+      expect outcome == CommandResult { exit_code: 1, stderr }
+    } else {
+      expect outcome == CommandResult { stdout: "{first.printed}\n\nBass\n\n{second.printed}\n" }
+    }
+  })
+}
+
 test "compare reports each part's sound, accidentals, range and appearance" with scenarios {
   stdout = """
     Violin

@@ -29,6 +29,13 @@ pub spec fn key_before(items: [Item], at: Int) -> Tonality? {
 // Returns the part's name in a form that's safe to show on a terminal.
 pub fn Part.title(self) -> Text { printf.replace_control_chars(@name) }
 
+// No two parts are printed under the same name.
+pub spec fn titles_differ(parts: [Part]) -> Bool {
+  every second, part in parts {
+    every first in 0..second { parts[first].title() != part.title() }
+  }
+}
+
 pub InstrumentRange is Shown {
   fn text(self) -> Text { "{@lowest} to {@highest}" }
 }
