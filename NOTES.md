@@ -1,8 +1,6 @@
 # Notes
 
 ## Open questions
-- **Should a repeated `part Violin` continue the first?** It starts a new part, at bar 1 and with no
-  range, so its notes aren't flagged. It could continue the first, or be refused.
 - **Should a part with no range get a warning?** Only `compare` says "none given". So a range that's
   written on the `part` line becomes part of the name, and `shift` and `page` flag nothing.
 - **Should the reader take `[N.C.]`?** It's refused.
@@ -20,6 +18,8 @@
 ## Other rules
 - Spacing, comments and ranges are written back as they were.
 - A part is one voice. A piano or a bandoneon takes a part for each voice.
+- Two parts have the same name if `page` prints them alike. So spacing doesn't count, capitals do,
+  and all control characters count as one. The message gives the second part's line.
 - A tie between two spellings, as in `G#4/2~ | Ab4/2`, is refused, with the line to mend.
 - Notes and ranges are both at written pitch. A range includes its ends, and goes by sound.
 - An accepted key respells its sections' notes and chord symbols, in every part. A note that's tied

@@ -51,10 +51,13 @@ and 3 if the two transpositions ever sound different.
     key D
     F#4/2 |
 
-A part has a name, an optional range, and a key before its music. A note is a pitch and a length,
-and `~` ties it to the next. C4 is middle C, and pitches run from C-1 to G9. **Each note names its
-own sharps or flats,** whatever the key or the bar. `r` is a rest, and chord symbols go in brackets.
-Write `[C°7]` and `[Cm(maj7)]`, since `[Co7]` and `[Cm/maj7]` are refused.
+A part has a name that no other part has, an optional range, and a key before its music.
+
+A note is a pitch and a length, and `~` ties it to the next. C4 is middle C, and pitches run from
+C-1 to G9. **Each note names its own sharps or flats,** whatever the key or the bar. `r` is a rest.
+
+Chord symbols go in brackets. Write `[C°7]` and `[Cm(maj7)]`, since `[Co7]` and `[Cm/maj7]` are
+refused.
 
 ## How sure it is
 
@@ -76,6 +79,7 @@ The proofs start from the score that the Python reader returns, and stop where s
 - In the new version, a note has an accidental just when a player would misread it without one,
   whether or not they carry a tied-over sign through the bar. Cutting it into bars loses no note.
 - A part's list of flags has each note that's outside its range, on the right side, and no other.
+- No music is printed from a note list in which two parts' names would be printed alike.
 
 **Checked on every run:** each note, chord symbol and key sounds the same as in the old
 transposition. It's proved that otherwise no music is printed, and the exit code is 3.

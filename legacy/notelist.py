@@ -17,7 +17,7 @@ Barline = namedtuple("Barline", "")
 # `before` is all the text since the last symbol, and `ending` is what follows the very last one.
 # They hold the spaces, comments and headings, so that a score is written as it was laid out.
 Item = namedtuple("Item", "line before symbol")
-Part = namedtuple("Part", "name range items")
+Part = namedtuple("Part", "line name range items")
 Score = namedtuple("Score", "parts ending")
 
 NATURALS = {"C": 0, "D": 2, "E": 4, "F": 5, "G": 7, "A": 9, "B": 11}
@@ -54,6 +54,7 @@ class Reader:
     def __init__(self, text):
         self.text = text
         self.parts = []
+        self.part_names = set()
         self.line = 0
         self.last_symbol_end = 0
         self.open_tie = None  # The item of a tied note that's waiting for its other end.
@@ -93,7 +94,10 @@ class Reader:
         self.refuse_open_tie()
         if not name:
             raise self.error("the part needs a name")
-        self.parts.append(Part(name, None, []))
+        if name in self.part_names:
+            raise self.error("there's already a part of that name")
+        self.part_names.add(name)
+        self.parts.append(Part(self.line, name, None, []))
 
     def set_range(self, words):
         matches = [re.fullmatch(PITCH, word) for word in words]

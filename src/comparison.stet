@@ -30,6 +30,7 @@ pub fn Comparison.of(text: Str, destination: Destination, accepted: [Tonality] =
   claim if Legacy.transpose returned _ { succeeds or fails Disagreement }
 
   original = Legacy.read_score(text)
+  scores.check_titles(original.parts)
   for part in original.parts { ties.check_spelling(part.items) }
 
   interval = destination.interval_from(original)

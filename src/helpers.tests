@@ -62,14 +62,14 @@ Marking is Shown {
 
 pub fn note_list(steps: [Step]) -> Text {
   var text = "part Violin\nrange G3 E7\nkey Dm\n"
-  for step in steps {
+  for at, step in steps {
     text.add(match step {
       :note(name, octave) => "{name}{octave}/8. "
       :tie(name, octave, across) =>
         "{name}{octave}/4~ {across.map(marking => "{marking}").join("")}{name}{octave}/2 "
       :marking(marking) => "{marking}"
       :rest => "r/4\t"
-      :new_part => "\npart Bandoneón\nkey E\n"
+      :new_part => "\npart Bandoneón {at + 1}\nkey E\n"
     })
   }
 

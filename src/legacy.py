@@ -23,7 +23,7 @@ def convert_score(score):
 
 def convert_part(part):
     items = [Item(item.line, item.before, convert_symbol(item.symbol)) for item in part.items]
-    return Part(part.name, part.range and InstrumentRange(*map(convert_pitch, part.range)), items)
+    return Part(part.line, part.name, part.range and InstrumentRange(*map(convert_pitch, part.range)), items)
 
 
 def convert_symbol(symbol):

@@ -238,7 +238,7 @@ test "a repeated part is refused" with scenarios {
   input = "part First Violin\nrange G3 E7\nkey Dm\nD4/4 A3/4 |\n"
     + "part Bass\nrange E2 G4\nkey Dm\nD3/2 |\n"
     + "part First   Violin % refrain\n{each("key D\n", "")}A3/4 G3/4 |\n"
-  stderr = "transposer: line 9: there's already a part named First Violin\n"
+  stderr = "transposer: line 9: there's already a part of that name\n"
   with_tool(() => {
     expect run_command("{each("shift", "page", "compare")} - --down M2", input: input)
       == CommandResult { exit_code: 1, stderr }
@@ -257,7 +257,7 @@ table PartName | written: Str           | printed: Str {
 test "two parts are refused just when page would print their names alike" with scenarios {
   (first, second) = (each(PartName.all), each(PartName.all))
   input = "part {first.written}\npart Bass\npart {second.written}\n"
-  stderr = "transposer: line 3: there's already a part named {second.printed}\n"
+  stderr = "transposer: line 3: there's already a part of that name\n"
   with_tool(() => {
     outcome = run_command("page - --up M2", input: input)
     if first.printed == second.printed {

@@ -59,7 +59,9 @@ data Instrument { ends: [(NoteName, MiddleOctave); 2], steps: List<Step> }
 
 fn Instrument.written(self, name: Str) -> Text {
   ends = @ends.map(((note, octave)) => "{note}{octave}").sorted_by(end => piano_key(end))
-  note_list(@steps).replace("Violin\nrange G3 E7", "{name}\nrange {ends.join(" ")}")
+  note_list(@steps)
+    .replace("Violin\nrange G3 E7", "{name}\nrange {ends.join(" ")}")
+    .replace("Bandoneón", "Bandoneón after {name}")
 }
 
 test "each command flags just the notes that each part can't play" (

@@ -12,7 +12,7 @@ pub type Symbol = note(Note) | rest(length: Text) | chord(Chord) | key(Tonality)
 pub data Item { line: Int, before: Text, symbol: Symbol }
 
 pub data InstrumentRange { lowest: Pitch, highest: Pitch }
-pub data Part { name: Text, range: InstrumentRange?, items: List<Item> }
+pub data Part { line: Int, name: Text, range: InstrumentRange?, items: List<Item> }
 
 // `ending` is the text after the last symbol.
 pub data Score { parts: List<Part>, ending: Text }
@@ -33,6 +33,26 @@ pub fn Part.title(self) -> Text { printf.replace_control_chars(@name) }
 pub spec fn titles_differ(parts: [Part]) -> Bool {
   every second, part in parts {
     every first in 0..second { parts[first].title() != part.title() }
+  }
+}
+
+// The reader refuses a name that's repeated exactly, before it looks at what that part lacks. But
+// names that differ only in their control characters are printed alike too.
+pub fn check_titles(parts: [Part]) {
+  claim succeeds == titles_differ(parts)
+
+  var titles = Set<Text>()
+  for at, part in parts {
+    invariant every seen: Text {
+      titles.has(seen) == any earlier in 0..at { parts[earlier].title() == seen }
+    }
+
+    title = part.title()
+    if titles.has(title) {
+      fail Mistake { line: part.line, reason: "there's already a part of that name" }
+    }
+
+    titles.add(title)
   }
 }
 

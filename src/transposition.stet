@@ -91,7 +91,9 @@ spec fn symbols_are_apart(from: Symbol, to: Symbol, semitones: Int, fifths: Int)
 pub fn transpose(score: Score, interval: Interval, accepted: [Tonality] = []) -> Score {
   claim result.parts.size == score.parts.size and result.ending == score.ending
   claim every at, part in score.parts {
-    result.parts[at].name == part.name and result.parts[at].range == part.range
+    result.parts[at].line == part.line
+      and result.parts[at].name == part.name
+      and result.parts[at].range == part.range
   }
 
   claim every at, part in score.parts {
