@@ -234,6 +234,16 @@ test "each part is flagged by its own range" with scenarios {
   })
 }
 
+test "a range on the part's line is only a name, so the part gets a warning" with scenarios {
+  input = "part Violin range G3 E7\nkey Dm\nA3/4 G3/4 |\n"
+  with_tool(() => {
+    expect run_command("shift - --down M2", input: input) == CommandResult {
+      stdout: "part Violin range G3 E7\nkey Cm\nG3/4 F3/4 |\n",
+      stderr: "transposer: Violin range G3 E7 has no range, so its notes aren't checked\n",
+    }
+  })
+}
+
 test "a repeated part is refused" with scenarios {
   input = "part First Violin\nrange G3 E7\nkey Dm\nD4/4 A3/4 |\n"
     + "part Bass\nrange E2 G4\nkey Dm\nD3/2 |\n"
