@@ -1,11 +1,28 @@
 // What the arranger should look at before handing out a transposed score.
 import ./keys { Tonality }
-import ./pitches { Spelling }
+import ./pitches { Pitch, Spelling }
 import ./ranges
-import ./scores { Score, Symbol }
+import ./scores { Part, Score, Symbol }
 
 pub fn about(score: Score, accepted: [Tonality]) -> List<Text> {
+  // Silence about a note means that it can be played.
+  claim every part in score.parts {
+    every item in part.items {
+      if item.symbol is :note(note) { is_playable_or_mentioned(note.pitch, part, result) }
+    }
+  }
+
   about_spelling(score, accepted) + about_ranges(score)
+}
+
+spec fn is_playable_or_mentioned(pitch: Pitch, part: Part, warnings: [Text]) -> Bool {
+  range =
+    part.range else return warnings.has("{part.title()} has no range, so its notes aren't checked")
+
+  range.lowest.height() <= pitch.height() <= range.highest.height()
+    or any flag in ranges.flags(part) {
+      flag.pitch == pitch and warnings.has("{part.title()}, {flag}")
+    }
 }
 
 fn about_ranges(score: Score) -> List<Text> {
