@@ -1,8 +1,6 @@
 # Notes
 
 ## Open questions
-- **Should a part with no range get a warning?** Only `compare` says "none given". So a range that's
-  written on the `part` line becomes part of the name, and `shift` and `page` flag nothing.
 - **Should the reader take `[N.C.]`?** It's refused.
 - **Should a word processor's line break (U+2028) end a line?** The reader takes it as a space.
   After a `%`, the notes that follow it are part of the comment, and aren't transposed.
@@ -14,12 +12,16 @@
 4. A player who follows the key signature, the ties and the bar's accidentals plays the right notes.
    No accidental is printed that every such player could do without.
 5. Every note outside an instrument's range is flagged, and no other.
+6. When a run succeeds, each note is within its part's range, or is flagged, or is in a part that
+   I'm warned has no range.
 
 ## Other rules
 - Spacing, comments and ranges are written back as they were.
 - A part is one voice. A piano or a bandoneon takes a part for each voice.
 - Two parts have the same name if `page` prints them alike. So spacing doesn't count, capitals do,
   and all control characters count as one. The message gives the second part's line.
+- All that follows `part` on its line is the name, even if it looks like a range.
+- Each part that has a note and no range gets one warning. These come last, in the parts' order.
 - A tie between two spellings, as in `G#4/2~ | Ab4/2`, is refused, with the line to mend.
 - Notes and ranges are both at written pitch. A range includes its ends, and goes by sound.
 - An accepted key respells its sections' notes and chord symbols, in every part. A note that's tied

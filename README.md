@@ -38,9 +38,9 @@ Read those bars as you would a staff: that A4 is flat by the key signature. Bars
 by the same rules in its own keys, except that D#, G# and A# major get the signatures of Eb, Ab
 and Bb.
 
-Notes out of range, simpler keys and triple signs are pointed out on standard error, and the exit
-code stays 0. It's 1 for a mistake in the note list, 2 for a wrong option or a failed read or write,
-and 3 if the two transpositions ever sound different.
+Notes out of range, parts with notes but no range, simpler keys and triple signs are pointed out on
+standard error, and the exit code stays 0. It's 1 for a mistake in the note list, 2 for a wrong
+option or a failed read or write, and 3 if the two transpositions ever sound different.
 
 ## The note list
 
@@ -79,6 +79,8 @@ The proofs start from the score that the Python reader returns, and stop where s
 - In the new version, a note has an accidental just when a player would misread it without one,
   whether or not they carry a tied-over sign through the bar. Cutting it into bars loses no note.
 - A part's list of flags has each note that's outside its range, on the right side, and no other.
+- Each note is within its part's range, or the list of warnings flags it or says that its part has
+  no range.
 - No music is printed from a note list in which two parts' names would be printed alike.
 
 **Checked on every run:** each note, chord symbol and key sounds the same as in the old

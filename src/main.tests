@@ -17,6 +17,9 @@ const duet = """
 
   """
 
+// The last warning about the duet, whose bass has no range.
+const bass_warning = "transposer: Bass has no range, so its notes aren't checked\n"
+
 fn with_tool(scene: fn()) {
   scenarios.run(main, autostart: false, files: [("duet", duet)], scene)
 }
@@ -35,9 +38,10 @@ test "shift writes every part in the new key, and back again" with scenarios {
 
     """
   with_tool(() => {
-    expect run_command("shift duet --up m3") == CommandResult { stdout }
-    expect run_command("shift duet --to Fm") == CommandResult { stdout }
-    expect run_command("shift - --down m3", input: stdout) == CommandResult { stdout: duet }
+    expect run_command("shift duet --up m3") == CommandResult { stdout, stderr: bass_warning }
+    expect run_command("shift duet --to Fm") == CommandResult { stdout, stderr: bass_warning }
+    expect run_command("shift - --down m3", input: stdout)
+      == CommandResult { stdout: duet, stderr: bass_warning }
   })
 }
 
@@ -157,25 +161,26 @@ test "a damaged note list is refused, or else goes up and back" (position: u16, 
 }
 
 test "a simpler key is offered until it's accepted" with scenarios {
-  input = "part A\nkey E\nD#4/1"
+  input = "part A\nrange C4 C5\nkey E\nD#4/1"
   with_tool(() => {
     expect run_command("shift - --up M3", input: input) == CommandResult {
-      stdout: "part A\nkey G#\nF##4/1",
+      stdout: "part A\nrange C4 C5\nkey G#\nF##4/1",
       stderr: "transposer: G# has 8 sharps, and Ab has 4 flats. To use it, add --accept Ab\n",
     }
 
     expect run_command("shift - --up M3 --accept Ab", input: input)
-      == CommandResult { stdout: "part A\nkey Ab\nG4/1" }
+      == CommandResult { stdout: "part A\nrange C4 C5\nkey Ab\nG4/1" }
   })
 }
 
 test "an unused key and a triple sharp are only warnings" with scenarios {
   with_tool(() => {
-    outcome = run_command("shift - --up M3 --accept Db", input: "part A\nkey C\nD##4/1")
-    expect outcome.exit_code == 0 and outcome.stdout == "part A\nkey E\nF###4/1"
+    outcome =
+      run_command("shift - --up M3 --accept Db", input: "part A\nrange C4 C5\nkey C\nD##4/1")
+    expect outcome.exit_code == 0 and outcome.stdout == "part A\nrange C4 C5\nkey E\nF###4/1"
     expect outcome.stderr.lines() == [
       "transposer: Db isn't a simpler equivalent of any key here",
-      "transposer: line 3: F###4/1 needs more than a double sharp or flat",
+      "transposer: line 4: F###4/1 needs more than a double sharp or flat",
     ]
   })
 }
@@ -193,17 +198,18 @@ test "page shows the bars as they're printed" with scenarios {
 
     """
   with_tool(() => {
-    expect run_command("page duet --to Fm") == CommandResult { stdout }
+    expect run_command("page duet --to Fm") == CommandResult { stdout, stderr: bass_warning }
   })
 }
 
 test "a note that the transposition takes out of range is flagged" with scenarios {
   with_tool(() => {
-    expect run_command("shift duet --down M2").stderr == ""
+    expect run_command("shift duet --down M2").stderr == bass_warning
 
     outcome = run_command("{each("shift", "page")} duet --down m3")
     expect outcome.exit_code == 0 and outcome.stdout.contains("[Bm] B1/2")
-    expect outcome.stderr == "transposer: Violin, bar 1: F#3 is below the range G3 to E7\n"
+    expect outcome.stderr
+      == "transposer: Violin, bar 1: F#3 is below the range G3 to E7\n" + bass_warning
   })
 }
 
@@ -241,6 +247,36 @@ test "a range on the part's line is only a name, so the part gets a warning" wit
       stdout: "part Violin range G3 E7\nkey Cm\nG3/4 F3/4 |\n",
       stderr: "transposer: Violin range G3 E7 has no range, so its notes aren't checked\n",
     }
+  })
+}
+
+test "each part with notes and no range is warned of once, after the other warnings"
+    with scenarios {
+  input = """
+    part Viola
+    key C
+    C4/2 D4/2 |
+    part Guitar
+    key C
+    [C] r/1 |
+    part Tacet
+    part Bass\u{1b}
+    key C
+    r/2 C2/2 |
+    part Voice
+    range A3 E5
+    key E
+    E5/1
+    """
+  with_tool(() => {
+    outcome = run_command("{each("shift", "page", "compare")} - --up M3", input: input)
+    expect outcome.exit_code == 0
+    expect outcome.stderr.lines() == [
+      "transposer: G# has 8 sharps, and Ab has 4 flats. To use it, add --accept Ab",
+      "transposer: Voice, bar 1: G#5 is above the range A3 to E5",
+      "transposer: Viola has no range, so its notes aren't checked",
+      "transposer: Bass\u{fffd} has no range, so its notes aren't checked",
+    ]
   })
 }
 
@@ -302,7 +338,7 @@ test "compare reports each part's sound, accidentals, range and appearance" with
     Accidentals in all parts: 3 old, 2 new, 1 saved
 
     """
-  stderr = "transposer: Violin, bar 1: F3 is below the range G3 to E7\n"
+  stderr = "transposer: Violin, bar 1: F3 is below the range G3 to E7\n" + bass_warning
   with_tool(() => {
     expect run_command("compare duet --to Bbm") == CommandResult { stdout, stderr }
   })

@@ -40,6 +40,13 @@ pub fn flags(part: Part) -> List<Flag> {
     result.map(flag => flag.pitch) == unplayable_items(part.items, range)
   }
 
+  claim every item in part.items {
+    if part.range is some(range) and item.symbol is :note(note) {
+      range.lowest.height() <= note.pitch.height() <= range.highest.height()
+        or any flag in result { flag.pitch == note.pitch }
+    }
+  }
+
   claim every flag in result {
     part.range == flag.range
       and (flag.side is :below) == (flag.pitch.height() < flag.range.lowest.height())

@@ -12,7 +12,7 @@ pub fn about(score: Score, accepted: [Tonality]) -> List<Text> {
     }
   }
 
-  about_spelling(score, accepted) + about_ranges(score)
+  about_spelling(score, accepted) + about_ranges(score) + about_missing_ranges(score)
 }
 
 spec fn is_playable_or_mentioned(pitch: Pitch, part: Part, warnings: [Text]) -> Bool {
@@ -26,7 +26,18 @@ spec fn is_playable_or_mentioned(pitch: Pitch, part: Part, warnings: [Text]) -> 
 }
 
 fn about_ranges(score: Score) -> List<Text> {
+  claim every part in score.parts {
+    every flag in ranges.flags(part) { result.has("{part.title()}, {flag}") }
+  }
+
   score.parts.flat_map(part => ranges.flags(part).map(flag => "{part.title()}, {flag}"))
+}
+
+fn about_missing_ranges(score: Score) -> List<Text> {
+  score.parts.filter_map(part => {
+    if part.range is not none or not part.items.any(item => item.symbol is :note(_)) { return none }
+    "{part.title()} has no range, so its notes aren't checked"
+  })
 }
 
 fn about_spelling(score: Score, accepted: [Tonality]) -> List<Text> {
