@@ -12,3 +12,11 @@ python3 "$project/legacy/notelist.py" tango 3 > old
 python3 "$project/legacy/notelist.py" new 0 | cmp - old
 
 "$PROGRAM" shift - --down m3 < new | cmp - tango
+
+# A run whose warnings can't be written mustn't pass for one that had none.
+if [ -c /dev/full ]; then
+  "$PROGRAM" shift tango --up P1 > new 2> /dev/full
+  code=0
+  "$PROGRAM" shift tango --down P8 > new 2> /dev/full || code=$?
+  test "$code" = 2
+fi
