@@ -22,6 +22,7 @@
   and all control characters count as one. The message gives the second part's line.
 - All that follows `part` on its line is the name, even if it looks like a range.
 - Each part that has a note and no range gets one warning. These come last, in the parts' order.
+- If the warnings can't be written, the exit code is 2, though the music has been printed.
 - A tie between two spellings, as in `G#4/2~ | Ab4/2`, is refused, with the line to mend.
 - Notes and ranges are both at written pitch. A range includes its ends, and goes by sound.
 - An accepted key respells its sections' notes and chord symbols, in every part. A note that's tied

@@ -80,7 +80,7 @@ The proofs start from the score that the Python reader returns, and stop where s
   whether or not they carry a tied-over sign through the bar. Cutting it into bars loses no note.
 - A part's list of flags has each note that's outside its range, on the right side, and no other.
 - Each note is within its part's range, or the list of warnings flags it or says that its part has
-  no range.
+  no range. A run only succeeds once its warnings have been written to standard error.
 - No music is printed from a note list in which two parts' names would be printed alike.
 
 **Checked on every run:** each note, chord symbol and key sounds the same as in the old
@@ -91,5 +91,6 @@ transposition. It's proved that otherwise no music is printed, and the exit code
 - Opening the file, reading the options, and what names such as `m3` and `F#m` mean.
 - Writing symbols and pages as text, and so the trip there and back through a file.
 - Where a page's bars end, and the bar numbers on pages and flags.
-- That each part's flags are printed, and the other warnings.
+- Turning the list of warnings into lines, its order, and that it has no needless warning.
+- The warnings about keys and triple signs.
 - The old version's page, the counts of accidentals, and the rest of what `compare` says.

@@ -9,7 +9,7 @@ import ./destinations { Destination }
 import ./intervals { Interval }
 import ./keys { Tonality }
 import ./reports
-import ./scores { Mistake }
+import ./scores { Mistake, Score }
 import ./warnings
 
 // Transposes every part of a note list, and keeps its spelling.
@@ -95,9 +95,19 @@ spec fn Command.has_printed(self, options: Options, both: Comparison) -> Bool {
   }
 }
 
+fn warning_lines(score: Score, accepted: [Tonality]) -> Text {
+  warnings.about(score, accepted).map(warning => "transposer: {warning}\n").join("")
+}
+
 fn run(command: Command) {
   claim if succeeds {
     any transpose_file(_, options) returned both { command.has_printed(options, both) }
+  }
+
+  claim if succeeds {
+    any transpose_file(_, options) returned both {
+      Stderr.write(warning_lines(both.new_score, options.accepted).bytes) returned :done
+    }
   }
 
   :shift(file, options) | :page(file, options) | :compare(file, options) = command
@@ -108,8 +118,9 @@ fn run(command: Command) {
     :compare(_, _) => reports.compare(both)
   })
 
-  for warning in warnings.about(both.new_score, options.accepted) {
-    io.print_error("transposer: {warning}")
+  // The run mustn't succeed if a warning is lost, and io.print_error wouldn't tell us.
+  if Stderr.write(warning_lines(both.new_score, options.accepted)) is :failed(reason) {
+    fail io.Error { path: "standard error", reason }
   }
 }
 
