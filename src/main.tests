@@ -97,6 +97,24 @@ test "text that isn't UTF-8 is found in an old Mac's file, whose lines end with 
   })
 }
 
+test "a word processor's line break ends a comment, and is written back" with scenarios {
+  input = "part Voice\u{2029}range A3 E5\u{85}key Dm\n"
+    + "D4/4 | % verse\u{2028}F4/4 A4/4 | % again\u{b}Bb4/2 | % end\u{c}D4/2 |\n"
+  stdout = "part Voice\u{2029}range A3 E5\u{85}key Cm\n"
+    + "C4/4 | % verse\u{2028}Eb4/4 G4/4 | % again\u{b}Ab4/2 | % end\u{c}C4/2 |\n"
+  with_tool(() => {
+    expect run_command("shift - --down M2", input: input) == CommandResult { stdout }
+  })
+}
+
+test "a word processor's line break counts in a message's line number" with scenarios {
+  input = "part Voice\r\nrange A3 E5\u{2028}key Dm\u{b}D4/4 | % verse\u{2028}H4/4 |\n"
+  stderr = "transposer: line 5: 'H4/4' isn't a note, a rest, a chord symbol or a barline\n"
+  with_tool(() => {
+    expect run_command("shift - --up m3", input: input) == CommandResult { exit_code: 1, stderr }
+  })
+}
+
 table LineEnding | text: Str {
   lf             | "\n"
   cr             | "\r"
