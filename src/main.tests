@@ -115,10 +115,15 @@ test "a word processor's line break counts in a message's line number" with scen
   })
 }
 
-table LineEnding | text: Str {
-  lf             | "\n"
-  cr             | "\r"
-  cr_lf          | "\r\n"
+table LineEnding      | text: Str {
+  lf                  | "\n"
+  cr                  | "\r"
+  cr_lf               | "\r\n"
+  vertical_tab        | "\u{b}"
+  form_feed           | "\u{c}"
+  next_line           | "\u{85}"
+  line_separator      | "\u{2028}"
+  paragraph_separator | "\u{2029}"
 }
 
 test "a mistake is reported on its own line, however the lines end" (
@@ -131,6 +136,33 @@ test "a mistake is reported on its own line, however the lines end" (
     outcome = run_command("shift - --up M2", input: concat([above, mistake, last.text, "r/1"]))
     expect outcome.exit_code == 1
     expect outcome.stderr.starts_with("transposer: line {endings.size + 3}: ")
+  })
+}
+
+// Gives the lines these endings in turn. The space keeps a CR apart from an empty line's LF.
+fn with_endings(text: Str, endings: [LineEnding]) -> Text {
+  var changed = ""
+  for at, line in text.lines() { changed.add(" {line}{endings[at % endings.size].text}") }
+  changed
+}
+
+test "the kind of line break changes nothing but the breaks that shift writes" (
+  steps: List<Step>,
+  first: LineEnding,
+  others: List<LineEnding>,
+) with scenarios {
+  endings = [first] + others
+
+  // The last note needs a triple sharp, whose warning gives its line.
+  input = note_list(steps) + "% coda\nD##4/1\n"
+  command = sim.one_of(["shift", "page", "compare"])
+  with_tool(() => {
+    plain = run_command("{command} - --up M3", input: input)
+    expect plain.exit_code == 0 and plain.stderr.contains("F###4/1 needs more")
+
+    stdout = if command == "shift" { with_endings(plain.stdout, endings) } else { plain.stdout }
+    expect run_command("{command} - --up M3", input: with_endings(input, endings))
+      == CommandResult { stdout, stderr: plain.stderr }
   })
 }
 
