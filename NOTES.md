@@ -2,8 +2,6 @@
 
 ## Open questions
 - **Should the reader take `[N.C.]`?** It's refused.
-- **Should a word processor's line break (U+2028) end a line?** The reader takes it as a space.
-  After a `%`, the notes that follow it are part of the comment, and aren't transposed.
 
 ## Rules that must always hold
 1. Every note sounds at exactly the same pitch as in the old transposition.
@@ -14,9 +12,10 @@
 5. Every note outside an instrument's range is flagged, and no other.
 6. When a run succeeds, each note is within its part's range, or is flagged, or is in a part that
    I'm warned has no range.
+7. The kind of line break that I use never changes which notes are read, or how they're transposed.
 
 ## Other rules
-- Spacing, comments and ranges are written back as they were.
+- Spacing, line breaks, comments and ranges are written back as they were.
 - A part is one voice. A piano or a bandoneon takes a part for each voice.
 - Two parts have the same name if `page` prints them alike. So spacing doesn't count, capitals do,
   and all control characters count as one. The message gives the second part's line.

@@ -51,7 +51,8 @@ option or a failed read or write, and 3 if the two transpositions ever sound dif
     key D
     F#4/2 |
 
-A part has a name that no other part has, an optional range, and a key before its music.
+A part has a name that no other part has, an optional range, and a key before its music. A line ends
+with LF, CR, CR LF, or a word processor's break: U+000B, U+000C, U+0085, U+2028 or U+2029.
 
 A note is a pitch and a length, and `~` ties it to the next. C4 is middle C, and pitches run from
 C-1 to G9. **Each note names its own sharps or flats,** whatever the key or the bar. `r` is a rest.
@@ -88,6 +89,7 @@ transposition. It's proved that otherwise no music is printed, and the exit code
 
 **Only tested:**
 - The Python, and that a correct note list isn't refused.
+- That the kind of line break changes nothing, and the line numbers in messages.
 - Opening the file, reading the options, and what names such as `m3` and `F#m` mean.
 - Writing symbols and pages as text, and so the trip there and back through a file.
 - Where a page's bars end, and the bar numbers on pages and flags.

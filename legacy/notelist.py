@@ -24,6 +24,8 @@ NATURALS = {"C": 0, "D": 2, "E": 4, "F": 5, "G": 7, "A": 9, "B": 11}
 SHARP_NAMES = "C C# D D# E F F# G G# A A# B".split()
 MIDI_NUMBERS = range(128)
 
+LINE_BREAKS = r"\n\r\v\f\x85\u2028\u2029"
+LINE = rf"([^%{LINE_BREAKS}]*)[^{LINE_BREAKS}]*(?:\r\n|[{LINE_BREAKS}]|\Z)"
 SPELLING = r"[A-G](?:#+|b+)?(?![#b])"
 PITCH = rf"({SPELLING})(0|-?[1-9][0-9]?)"
 LENGTH = r"[1-9][0-9]*\.*"
@@ -64,7 +66,7 @@ class Reader:
 
     def read(self):
         start = 1 if self.text.startswith("\ufeff") else 0
-        lines = re.compile(r"([^%\r\n]*)[^\r\n]*(?:\r\n?|\n|\Z)").finditer(self.text, start)
+        lines = re.compile(LINE).finditer(self.text, start)
         for self.line, line in enumerate(lines, 1):
             words = list(re.compile(r"\S+").finditer(self.text, *line.span(1)))
             if words:

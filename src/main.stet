@@ -79,8 +79,12 @@ fn transpose_file(file: cli.FileOrDash, options: Options) -> Comparison {
 }
 
 fn not_utf8(bytes: [u8]) -> Mistake {
-  // Lines are counted as the reader counts them: each ends with LF, CR or both.
-  with_line_feeds = bytes.replace("\r\n", "\n").replace("\r", "\n")
+  // Lines are counted as the reader counts them. CR LF comes first, since it's only one break.
+  var with_line_feeds = copy bytes
+  for line_break in ["\r\n", "\r", "\u{b}", "\u{c}", "\u{85}", "\u{2028}", "\u{2029}"] {
+    with_line_feeds = with_line_feeds.replace(line_break, "\n")
+  }
+
   lines = with_line_feeds.split('\n').list()
   at = lines.find_where(line => line.utf8() is none) else panic("some line isn't UTF-8")
   Mistake { line: at + 1, reason: "the text isn't UTF-8" }
