@@ -1,7 +1,7 @@
 # Notes
 
 ## Open questions
-- **Should the reader take `[N.C.]`?** It's refused.
+None.
 
 ## Rules that must always hold
 1. Every note sounds at exactly the same pitch as in the old transposition.
@@ -36,6 +36,7 @@
   line in the bar always gets one.
 - Key signatures and chord symbols don't count as accidentals.
 - The lengths of bars aren't checked.
-- A note, a rest or a chord symbol is enough to make a bar. An opening or doubled barline is not.
+- A note, a rest or a chord symbol, even `[N.C.]`, is enough to make a bar. An opening or doubled
+  barline is not.
 - A transposition that would take a note below C-1 or above G9 is refused, as the old one is.
 - A chord symbol with an unknown quality is refused, so that `[Do7]` isn't read as a chord on D.

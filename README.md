@@ -58,7 +58,7 @@ A note is a pitch and a length, and `~` ties it to the next. C4 is middle C, and
 C-1 to G9. **Each note names its own sharps or flats,** whatever the key or the bar. `r` is a rest.
 
 Chord symbols go in brackets. Write `[C°7]` and `[Cm(maj7)]`, since `[Co7]` and `[Cm/maj7]` are
-refused.
+refused. `[N.C.]`, spelled just so, means no chord, and no transposition changes it.
 
 ## How sure it is
 

@@ -11,6 +11,7 @@ Pitch = namedtuple("Pitch", "spelling octave")
 Note = namedtuple("Note", "pitch length is_tied")
 Rest = namedtuple("Rest", "length")
 Chord = namedtuple("Chord", "root quality bass")
+NoChord = namedtuple("NoChord", "")
 Key = namedtuple("Key", "tonic is_minor")
 Barline = namedtuple("Barline", "")
 
@@ -126,6 +127,8 @@ class Reader:
     def parse_symbol(self, word):
         if word == "|":
             return Barline()
+        if word == "[N.C.]":
+            return NoChord()
         if match := re.fullmatch(rf"{PITCH}/({LENGTH})(~?)", word):
             return Note(self.parse_pitch(match[1], match[2]), match[3], match[4] == "~")
         if match := re.fullmatch(rf"r/({LENGTH})", word):
@@ -194,6 +197,8 @@ def symbol_text(symbol):
             return f"r/{length}"
         case Chord(root, quality, bass):
             return f"[{spelling_text(root)}{quality}{'/' + spelling_text(bass) if bass else ''}]"
+        case NoChord():
+            return "[N.C.]"
         case Key(tonic, is_minor):
             return spelling_text(tonic) + ("m" if is_minor else "")
         case Barline():

@@ -23,7 +23,7 @@ test "accepting simpler keys changes no sound and splits no tie" (
 }
 
 test "any difference in sound from the old transposition is refused" {
-  text = "part A\nkey C\n[G7/B] E4/4~ | E4/2 F4/8 r/1\npart B"
+  text = "part A\nkey C\n[G7/B] E4/4~ | E4/2 F4/8 [N.C.] r/1\npart B"
   (right, wrong) = each(
     ("F4", "F#4"),
     ("F4", "F5"),
@@ -33,6 +33,8 @@ test "any difference in sound from the old transposition is refused" {
     ("7", "9"),
     ("/B", "/D"),
     ("/B", ""),
+    ("[N.C.]", "[C]"),
+    ("[G7/B]", "[N.C.]"),
     ("key C", "key D"),
     ("key C", "key Cm"),
     ("r/1", "r/2"),

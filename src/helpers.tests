@@ -35,6 +35,7 @@ pub type Marking =
   | barline
   | comment
   | chord(root: NoteName, bass: NoteName?)
+  | no_chord
   | key(tonic: NoteName, is_minor: Bool)
 
 pub type Step =
@@ -55,6 +56,7 @@ Marking is Shown {
       :comment => "% not a note: C#4/4\r\n"
       :chord(root, none) => "[{root}m7b5] "
       :chord(root, some(bass)) => "[{root}/{bass}] "
+      :no_chord => "[N.C.] "
       :key(tonic, is_minor) => "\nkey {tonic}{if is_minor { "m" } else { "" }}\n"
     }
   }

@@ -34,6 +34,8 @@ def convert_symbol(symbol):
             return Symbol.rest(length)
         case notelist.Chord(root, quality, bass):
             return Symbol.chord(Chord(convert_spelling(root), quality, bass and convert_spelling(bass)))
+        case notelist.NoChord():
+            return Symbol.no_chord
         case notelist.Key(tonic, is_minor):
             return Symbol.key(Tonality(convert_spelling(tonic), is_minor))
         case notelist.Barline():

@@ -61,3 +61,10 @@ test "a diminished seventh and a minor-major seventh are each written one way" {
   expect "{Legacy.read_score("part A\nkey C\n{taken}")}" == "part A\nkey C\n{taken}"
   expect Legacy.read_score("part A\nkey C\n{refused}") fails Mistake { line: 3, .. }
 }
+
+test "no chord is spelled just one way" {
+  expect Legacy.read_score("part A\nkey C\n[N.C.]").parts[0].items[1].symbol == :no_chord
+
+  word = each("N.C.", "[NC]", "[N.C]", "[n.c.]", "[N. C.]", "[N.C./G]", "[N.C.]~")
+  expect Legacy.read_score("part A\nkey C\n{word}") fails Mistake { line: 3, .. }
+}

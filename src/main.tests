@@ -279,6 +279,32 @@ test "a bar that holds only a chord symbol is a bar" with scenarios {
   })
 }
 
+test "no chord is shown, stands inside a tie, and makes a bar" with scenarios {
+  input = "part Guitar\nrange E3 B5\nkey Dm\n"
+    + "[A7] C#4/2~ | [N.C.] C#4/4 C#4/4 | [N.C.] | [Dm(maj7)] D4/2 |\n"
+  stdout = """
+    Guitar
+      bar 1: (Cm 3♭) [G7] ♮B3/2~
+      bar 2: [N.C.] B3/4 ♮B3/4
+      bar 3: [N.C.]
+      bar 4: [Cm(maj7)] C4/2
+
+    """
+  with_tool(() => {
+    expect run_command("page - --to Cm", input: input) == CommandResult { stdout }
+    expect run_command("compare - --to G#m", input: input).stdout
+      .contains("bar 2 old: [N.C.] G4/4 ♮G4/4\n    bar 2 new: [N.C.] F4/4 ♯♯F4/4\n")
+  })
+}
+
+test "shift leaves no chord as it is" with scenarios {
+  input = "part Guitar\nkey Dm\n[Dm] | [C#°7] [N.C.] | [A7/E] |\n"
+  with_tool(() => {
+    expect run_command("shift - --up m3", input: input)
+      == CommandResult { stdout: "part Guitar\nkey Fm\n[Fm] | [E°7] [N.C.] | [C7/G] |\n" }
+  })
+}
+
 test "each part is flagged by its own range" with scenarios {
   input = "part Voice\nrange A3 E5\nkey C\nC3/2 | E5/2\npart Bass\nrange E2 G4\nkey C\nC3/2 G4/2"
   with_tool(() => {

@@ -87,7 +87,7 @@ pub fn mark_accidentals(items: [Item]) -> List<Mark> {
       :note(note) => has_accidental = staff.place(note)
       :key(key) => staff = Staff { key, is_in_tie: staff.is_in_tie }
       :barline => staff.overrides.clear()
-      :chord(_) | :rest(_) => {}
+      :chord(_) | :no_chord | :rest(_) => {}
     }
 
     marks.push(Mark { symbol: item.symbol, has_accidental })
@@ -119,8 +119,8 @@ fn into_bars(take marks: List<Mark>) -> List<Bar> {
 
 // Any of these makes a bar. A chord symbol does too, since a guitar's part may have nothing else.
 table is_music(symbol: Symbol) -> Bool {
-  :note(_) or :rest(_) or :chord(_) => true
-  :key(_) or :barline               => false
+  :note(_) or :rest(_) or :chord(_) or :no_chord => true
+  :key(_) or :barline                            => false
 }
 
 fn accidental(sharps: Int) -> Text {
@@ -142,7 +142,7 @@ pub Mark is Shown {
         signs = key.signature()
         if signs == 0 { "({key})" } else { "({key} {signs.abs()}{accidental(signs.sign())})" }
       }
-      :chord(_) | :rest(_) | :barline => "{@symbol}"
+      :chord(_) | :no_chord | :rest(_) | :barline => "{@symbol}"
     }
   }
 }

@@ -40,14 +40,15 @@ test "opening and doubled barlines make no bars" {
   expect page("C", "| C4/1 | | r/1 |") == "(C) C4/1 | r/1"
 }
 
-type Music = note | rest | chord
+type Music = note | rest | chord | no_chord
 type Divider = single | doubled | key_first | key_next | key_between
 data DrawnBar { first: Music, others: List<Music>, divider: Divider }
 
 table written(music: Music) -> Str {
-  :note  => "C4/4"
-  :rest  => "r/4"
-  :chord => "[G7]"
+  :note     => "C4/4"
+  :rest     => "r/4"
+  :chord    => "[G7]"
+  :no_chord => "[N.C.]"
 }
 
 table barline_text(divider: Divider) -> Str {

@@ -6,7 +6,14 @@ import ./pitches { Pitch, Spelling }
 // `is_tied` joins this note to the next one. Lengths never change, so they stay as text.
 pub data Note { pitch: Pitch, length: Text, is_tied: Bool }
 pub data Chord { root: Spelling, quality: Text, bass: Spelling? }
-pub type Symbol = note(Note) | rest(length: Text) | chord(Chord) | key(Tonality) | barline
+
+pub type Symbol =
+  | note(Note)
+  | rest(length: Text)
+  | chord(Chord)
+  | no_chord
+  | key(Tonality)
+  | barline
 
 // `before` is all the text since the last symbol: spaces, comments and headings.
 pub data Item { line: Int, before: Text, symbol: Symbol }
@@ -76,6 +83,7 @@ pub Symbol is Shown {
       :note(note) => "{note}"
       :rest(length) => "r/{length}"
       :chord(chord) => "{chord}"
+      :no_chord => "[N.C.]"
       :key(key) => "{key}"
       :barline => "|"
     }

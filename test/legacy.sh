@@ -7,13 +7,13 @@ cat > in <<'END'
 part Violin  % muted
 range G3 E7
 key Dm
-[Dm] D4/8.  F4/16 Bb4/4~ | [A7b9/C#] Bb4/4 r/4 |
+[Dm] D4/8.  F4/16 Bb4/4~ | [A7b9/C#] Bb4/4 [N.C.] r/4 |
 END
 cat > expected <<'END'
 part Violin  % muted
 range G3 E7
 key Cm
-[Cm] C4/8.  D#4/16 G#4/4~ | [G7b9/B] G#4/4 r/4 |
+[Cm] C4/8.  D#4/16 G#4/4~ | [G7b9/B] G#4/4 [N.C.] r/4 |
 END
 python3 "$old" in -2 > out
 diff expected out
