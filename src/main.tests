@@ -279,6 +279,27 @@ test "a bar that holds only a chord symbol is a bar" with scenarios {
   })
 }
 
+test "a closing key is shown at the end of the last bar" with scenarios {
+  input = "part Voice\nrange A3 E5\nkey Dm\nD4/2 |\nkey D\n"
+  stdout = """
+    Voice
+      sound: the same, in 1 note
+      accidentals: 0 old, 0 new, 0 saved
+      range: A3 to E5, with 0 notes outside
+      appearance: differs in 1 of 1 bar
+        bar 1 old: (D#m 6♯) D4/2 (Eb 3♭)
+        bar 1 new: (Ebm 6♭) E4/2 (Eb 3♭)
+
+    Accidentals in all parts: 0 old, 0 new, 0 saved
+
+    """
+  with_tool(() => {
+    expect run_command("compare - --up m2", input: input) == CommandResult { stdout }
+    expect run_command("page - --up m2", input: input)
+      == CommandResult { stdout: "Voice\n  bar 1: (Ebm 6♭) E4/2 (Eb 3♭)\n" }
+  })
+}
+
 test "no chord is shown, stands inside a tie, and makes a bar" with scenarios {
   input = "part Guitar\nrange E3 B5\nkey Dm\n"
     + "[A7] C#4/2~ | [N.C.] C#4/4 C#4/4 | [N.C.] | [Dm(maj7)] D4/2 |\n"
