@@ -46,10 +46,17 @@ spec fn Staff.follows_players(self, items: [Item], marks: [Mark], line: Int) -> 
 pub fn lay_out(items: [Item]) -> List<Bar> {
   claim marks_in(result) == without_barlines(mark_accidentals(items))
 
+  // Only a part with no music at all can have a bar of nothing but keys.
+  claim result.size == 1 or every bar in result { has_more_than_keys(bar) }
+
   into_bars(mark_accidentals(items))
 }
 
 pub spec fn marks_in(bars: [Bar]) -> [Mark] { bars.flat_map(bar => bar.marks) }
+
+spec fn has_more_than_keys(bar: Bar) -> Bool {
+  any mark in bar.marks { mark.symbol is not :key(_) }
+}
 
 pub spec fn without_barlines(marks: [Mark]) -> [Mark] {
   marks.filter(mark => mark.symbol is not :barline)

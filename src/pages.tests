@@ -78,6 +78,20 @@ test "a page has the bars that the arranger wrote, whatever they hold" (
   expect page("C", text).replace("(C) ", "").replace(" (C)", "") == bars.join(" | ")
 }
 
+test "keys that no music follows end the last bar, whatever barlines are among them" (
+  last: Music,
+  closing: List<Divider>,
+) {
+  text = "C4/1 | {written(last)}" + closing.map(divider => barline_text(divider)).join("")
+  expect page("C", text) == "(C) C4/1 | {written(last)}" + " (C)".repeat(text.count("key"))
+}
+
+test "a part with no music has its keys in one bar" {
+  expect page("C", "") == "(C)"
+  expect page("C", "|\nkey G\n|") == "(C) (G 1♯)"
+  expect lay_out([]).is_empty()
+}
+
 // Plays from the printed text alone, and names each note that it plays.
 fn sight_read(bars: [Text], habit: Habit) -> List<Text> {
   var played = List<Text>(), signature = Map<Text, Text>(), held: Text? = none
