@@ -37,6 +37,7 @@ None.
 - Key signatures and chord symbols don't count as accidentals.
 - The lengths of bars aren't checked.
 - A note, a rest or a chord symbol, even `[N.C.]`, is enough to make a bar. An opening or doubled
-  barline is not.
+  barline is not. Nor are keys that no music follows, which are shown at the end of the last bar. A
+  part with no music at all shows its keys as bar 1.
 - A transposition that would take a note below C-1 or above G9 is refused, as the old one is.
 - A chord symbol with an unknown quality is refused, so that `[Do7]` isn't read as a chord on D.

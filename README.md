@@ -78,7 +78,8 @@ The proofs start from the score that the Python reader returns, and stop where s
 - When `shift` succeeds, it has printed that transposition of what it read, for the options that it
   was given, and nothing else. `page` and `compare` print their reports of the same score.
 - In the new version, a note has an accidental just when a player would misread it without one,
-  whether or not they carry a tied-over sign through the bar. Cutting it into bars loses no note.
+  whether or not they carry a tied-over sign through the bar. Cutting it into bars loses no note,
+  and makes no bar of keys alone unless the part has no music.
 - A part's list of flags has each note that's outside its range, on the right side, and no other.
 - Each note is within its part's range, or the list of warnings flags it or says that its part has
   no range. A run only succeeds once its warnings have been written to standard error.

@@ -105,10 +105,13 @@ pub fn mark_accidentals(items: [Item]) -> List<Mark> {
 
 fn into_bars(take marks: List<Mark>) -> List<Bar> {
   claim marks_in(result) == without_barlines(old marks)
+  claim result.size == 1 or every bar in result { has_more_than_keys(bar) }
 
   var bars = List<Bar>(), bar = Bar {}, has_music = false
   for at, mark in take marks {
     invariant marks_in(bars) + bar.marks == without_barlines((old marks)[..at])
+    invariant every done in bars { has_more_than_keys(done) }
+    invariant if has_music { has_more_than_keys(bar) }
 
     // An opening or doubled barline doesn't make a bar, or the bar numbers would be off.
     if mark.symbol is not :barline {
@@ -120,7 +123,13 @@ fn into_bars(take marks: List<Mark>) -> List<Bar> {
     }
   }
 
-  if not bar.marks.is_empty() { bars.push(bar) }
+  // Keys that no music follows go at the end of the last bar, if there is one.
+  if not has_music and not bars.is_empty() {
+    bars[bars.size - 1].marks.append(bar.marks)
+  } else if not bar.marks.is_empty() {
+    bars.push(bar)
+  }
+
   bars
 }
 
