@@ -1,7 +1,9 @@
 # Notes
 
 ## Open questions
-None.
+- **Should names that only look alike be the same?** `Bandoneón` can be typed with ó as one
+  character or as two. `page` prints different text for them, so they're two parts. If the second
+  has notes and no range, it gets that warning.
 
 ## Rules that must always hold
 1. Every note sounds at exactly the same pitch as in the old transposition.
