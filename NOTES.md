@@ -1,9 +1,10 @@
 # Notes
 
 ## Open questions
-- **Should names that only look alike be the same?** `Bandoneón` can be typed with ó as one
-  character or as two. `page` prints different text for them, so they're two parts. If the second
-  has notes and no range, it gets that warning.
+- **May a `time` line stand after a bar's last note, but before its barline?** A key may. For now
+  the time is refused there, since a bar lasts until its barline, even at the end of a part.
+- **Which bar has a key that stands just before a barline?** `page` shows it in the bar that's
+  ending, and `export` writes it in the next. If it has too many signs, `export` names the next.
 
 ## Rules that must always hold
 1. Every note sounds at exactly the same pitch as in the old transposition.
@@ -15,12 +16,17 @@
 6. When a run succeeds, each note is within its part's range, or is flagged, or is in a part that
    I'm warned has no range.
 7. The kind of line break that I use never changes which notes are read, or how they're transposed.
+8. In an exported score, each bar starts at the same moment in every part, and every bar but the
+   first and last fills its time exactly.
+9. The export has just the notes that `shift` gives, in order, with the same spellings, lengths and
+   ties, and just the accidentals that `page` shows.
 
 ## Other rules
 - Spacing, line breaks, comments and ranges are written back as they were.
 - A part is one voice. A piano or a bandoneon takes a part for each voice.
 - Two parts have the same name if `page` prints them alike. So spacing doesn't count, capitals do,
-  and all control characters count as one. The message gives the second part's line.
+  and all control characters count as one. The message gives the second part's line. Names that only
+  look alike, such as `Bandoneón` with ó as one character and as two, are two names.
 - All that follows `part` on its line is the name, even if it looks like a range.
 - Each part that has a note and no range gets one warning. These come last, in the parts' order.
 - If the warnings can't be written, the exit code is 2, though the music has been printed.
@@ -37,9 +43,18 @@
 - The end of a tie gets no accidental. If it differs from what's in force, the next note on that
   line in the bar always gets one.
 - Key signatures and chord symbols don't count as accidentals.
-- The lengths of bars aren't checked.
+- Only `export` checks the lengths of bars.
 - A note, a rest or a chord symbol, even `[N.C.]`, is enough to make a bar. An opening or doubled
   barline is not. Nor are keys that no music follows, which are shown at the end of the last bar. A
   part with no music at all shows its keys as bar 1.
 - A transposition that would take a note below C-1 or above G9 is refused, as the old one is.
 - A chord symbol with an unknown quality is refused, so that `[Do7]` isn't read as a chord on D.
+- A time is one word with no leading zeros, so `time 2 / 4` and `time 02/4` are refused.
+- A part's second `clef` line is refused, even if it names the same clef.
+- `export` writes a key or a time even if it repeats the one in force.
+- Parts may have different times, such as 3/4 and 6/8, so long as their bars are equally long.
+- A bar of chord symbols alone lasts its whole time, so it can't be a pickup or a short last bar.
+- A part's only bar is a pickup if it's short.
+- When only one of two parts has a bar, `export` names the later part, even if that one lacks it.
+- A refused export gives one reason, and none of the warnings.
+- XML can't hold U+FFFE or U+FFFF, so in a name they're exported as U+FFFD, like control characters.
