@@ -13,6 +13,7 @@ Rest = namedtuple("Rest", "length")
 Chord = namedtuple("Chord", "root quality bass")
 NoChord = namedtuple("NoChord", "")
 Key = namedtuple("Key", "tonic is_minor")
+Time = namedtuple("Time", "beats beat_type")
 Barline = namedtuple("Barline", "")
 
 # `before` is all the text since the last symbol, and `ending` is what follows the very last one.
@@ -30,6 +31,7 @@ LINE = rf"([^%{LINE_BREAKS}]*)[^{LINE_BREAKS}]*(?:\r\n|[{LINE_BREAKS}]|\Z)"
 SPELLING = r"[A-G](?:#+|b+)?(?![#b])"
 PITCH = rf"({SPELLING})(0|-?[1-9][0-9]?)"
 LENGTH = r"[1-9][0-9]*\.*"
+TIME = r"([1-9]|[12][0-9]|3[0-2])/(1|2|4|8|16|32)"
 # Only known words may follow a root. Otherwise Do7 or Fam would pass for a chord on D or F major.
 QUALITY = r"(?:maj|min|dim|aug|sus|add|alt|/9|[-+mM0-9#b(),°øΔ])*"
 
@@ -61,6 +63,8 @@ class Reader:
         self.line = 0
         self.last_symbol_end = 0
         self.open_tie = None  # The item of a tied note that's waiting for its other end.
+        self.has_key = False
+        self.is_in_bar = False  # There has been music since the part's last barline.
 
     def error(self, message):
         return NoteListError(self.line, message)
@@ -87,7 +91,10 @@ class Reader:
             self.set_range(rest)
         elif first == "key":
             self.add(words[-1], self.parse_key(" ".join(rest)))
-        elif not self.parts[-1].items:
+            self.has_key = True
+        elif first == "time":
+            self.add(words[-1], self.parse_time(" ".join(rest)))
+        elif not self.has_key:
             raise self.error("expected a key before the music, as in 'key Dm'")
         else:
             for word in words:
@@ -101,6 +108,7 @@ class Reader:
             raise self.error("there's already a part of that name")
         self.part_names.add(name)
         self.parts.append(Part(self.line, name, None, []))
+        self.has_key = self.is_in_bar = False
 
     def set_range(self, words):
         matches = [re.fullmatch(PITCH, word) for word in words]
@@ -124,6 +132,14 @@ class Reader:
             return Key(parse_spelling(match[1]), match[2] == "m")
         raise self.error("expected one key, as in 'key Bb' or 'key F#m'")
 
+    def parse_time(self, text):
+        match = re.fullmatch(TIME, text)
+        if not match:
+            raise self.error("expected 1 to 32 over 1, 2, 4, 8, 16 or 32, as in 'time 2/4'")
+        if self.is_in_bar:
+            raise self.error("a time has to come before the part's music or after a barline")
+        return Time(int(match[1]), int(match[2]))
+
     def parse_symbol(self, word):
         if word == "|":
             return Barline()
@@ -141,6 +157,8 @@ class Reader:
         item = Item(self.line, self.text[self.last_symbol_end:word.start()], symbol)
         self.last_symbol_end = word.end()
         self.parts[-1].items.append(item)
+        if not isinstance(symbol, (Key, Time)):
+            self.is_in_bar = not isinstance(symbol, Barline)
         if isinstance(symbol, Rest):
             self.refuse_open_tie()
         elif isinstance(symbol, Note):
@@ -201,6 +219,8 @@ def symbol_text(symbol):
             return "[N.C.]"
         case Key(tonic, is_minor):
             return spelling_text(tonic) + ("m" if is_minor else "")
+        case Time(beats, beat_type):
+            return f"{beats}/{beat_type}"
         case Barline():
             return "|"
 

@@ -63,6 +63,6 @@ fn symbols_sound_alike(first: Symbol, second: Symbol) -> Bool {
     :key(a) => second is :key(b)
       and a.tonic.pitch_class() == b.tonic.pitch_class()
       and a.is_minor == b.is_minor
-    :rest(_) | :no_chord | :barline => first == second
+    :rest(_) | :no_chord | :time(_) | :barline => first == second
   }
 }

@@ -1,6 +1,9 @@
 """The Python side of legacy.stet. It converts the old module's values to Stet's."""
 import notelist
-from stet import Chord, InstrumentRange, Item, Letter, Mistake, Note, Part, Pitch, Score, Spelling, Symbol, Tonality
+from stet import (
+    Chord, InstrumentRange, Item, Letter, Mistake, Note, Part, Pitch, Score, Spelling, Symbol,
+    TimeSignature, Tonality,
+)
 
 
 def read_score(text):
@@ -38,6 +41,8 @@ def convert_symbol(symbol):
             return Symbol.no_chord
         case notelist.Key(tonic, is_minor):
             return Symbol.key(Tonality(convert_spelling(tonic), is_minor))
+        case notelist.Time(beats, beat_type):
+            return Symbol.time(TimeSignature(beats, beat_type))
         case notelist.Barline():
             return Symbol.barline
     raise TypeError(f"unknown symbol: {symbol!r}")

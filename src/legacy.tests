@@ -68,3 +68,45 @@ test "no chord is spelled just one way" {
   word = each("N.C.", "[NC]", "[N.C]", "[n.c.]", "[N. C.]", "[N.C./G]", "[N.C.]~")
   expect Legacy.read_score("part A\nkey C\n{word}") fails Mistake { line: 3, .. }
 }
+
+test "a time's top is 1 to 32, and its bottom a power of two up to 32" {
+  for top in 0..=40 {
+    for bottom in [0, 1, 2, 3, 4, 6, 8, 12, 16, 32, 64] {
+      text = "part A\ntime {top}/{bottom}"
+      if 1 <= top <= 32 and [1, 2, 4, 8, 16, 32].has(bottom) {
+        expect "{Legacy.read_score(text)}" == text
+      } else {
+        expect Legacy.read_score(text) fails Mistake { line: 2, .. }
+      }
+    }
+  }
+}
+
+test "a time is spelled just one way" {
+  time = each("", "2", "C", "02/4", "2/04", "2 / 4", "2/4.", "-2/4", "٢/4", "2/4 3/4", "2/4 C4/2")
+  reason = "expected 1 to 32 over 1, 2, 4, 8, 16 or 32, as in 'time 2/4'"
+  expect Legacy.read_score("part A\nkey C\ntime {time}") fails Mistake { line: 3, reason }
+}
+
+test "a time stands before a part's music or between its bars" {
+  above = each("", "|", "time 2/4", "C4/2 |", "C4/2~ | |", "[C] |\nkey G", "C4/2\npart B")
+  text = "part A\nkey C\n{above}\ntime 3/4\nkey D\nC4/2."
+  expect "{Legacy.read_score(text)}" == text
+}
+
+test "a time inside a bar is refused" {
+  above = "| {each("C4/4", "r/4", "[C]", "[N.C.]")}\n{each("", "key G")}"
+  text = "part A\nkey C\n{above}\ntime 3/4\n{each("", "|", "C4/4")}"
+  reason = "a time has to come before the part's music or after a barline"
+  expect Legacy.read_score(text) fails Mistake { line: 5, reason }
+}
+
+test "a time needs a part, and doesn't stand in for its key" {
+  expect Legacy.read_score("time 2/4\npart A") fails Mistake { line: 1, .. }
+
+  reason = "expected a key before the music, as in 'key Dm'"
+  expect Legacy.read_score("part A\nkey C\npart B\ntime 2/4\nC4/2") fails Mistake {
+    line: 5,
+    reason,
+  }
+}

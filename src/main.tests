@@ -447,3 +447,23 @@ test "compare says so when the right spelling takes more accidentals" with scena
     expect outcome.stdout.ends_with("Accidentals in all parts: 1 old, 2 new, 1 more\n")
   })
 }
+
+test "a time inside a bar is refused with its line" with scenarios {
+  input = "part Voice\nrange A3 E5\nkey Dm\ntime 2/4\nD4/4\ntime 3/4\nF4/4 |\n"
+  stderr = "transposer: line 6: a time has to come before the part's music or after a barline\n"
+  with_tool(() => {
+    expect run_command("page - --up M2", input: input) == CommandResult { exit_code: 1, stderr }
+  })
+}
+
+test "shift, page and compare treat times as they do comments" (steps: List<Step>) with scenarios {
+  with_comments = "part Tacet\n%time 6/8\npart Flute\n%time 2/2\nkey Dm\n"
+    + note_list(steps).replace("|\n", "|\n%time  3/4 % waltz\n")
+  uncommented = with_comments.replace("%time", "time")
+  command = sim.one_of(["shift", "page", "compare"])
+  with_tool(() => {
+    plain = run_command("{command} - --to F#m", input: with_comments)
+    expect run_command("{command} - --to F#m", input: uncommented)
+      == CommandResult { stdout: plain.stdout.replace("%time", "time"), stderr: plain.stderr }
+  })
+}

@@ -46,16 +46,16 @@ spec fn Staff.follows_players(self, items: [Item], marks: [Mark], line: Int) -> 
 pub fn lay_out(items: [Item]) -> List<Bar> {
   claim marks_in(result) == without_barlines(mark_accidentals(items))
 
-  // Only a part with no music at all can have a bar of nothing but keys.
-  claim result.size == 1 or every bar in result { has_more_than_keys(bar) }
+  // Only a part with no music at all can have a bar of nothing but keys and times.
+  claim result.size == 1 or every bar in result { has_more_than_signatures(bar) }
 
   into_bars(mark_accidentals(items))
 }
 
 pub spec fn marks_in(bars: [Bar]) -> [Mark] { bars.flat_map(bar => bar.marks) }
 
-spec fn has_more_than_keys(bar: Bar) -> Bool {
-  any mark in bar.marks { mark.symbol is not :key(_) }
+spec fn has_more_than_signatures(bar: Bar) -> Bool {
+  any mark in bar.marks { mark.symbol is not :key(_) | :time(_) }
 }
 
 pub spec fn without_barlines(marks: [Mark]) -> [Mark] {
@@ -94,7 +94,7 @@ pub fn mark_accidentals(items: [Item]) -> List<Mark> {
       :note(note) => has_accidental = staff.place(note)
       :key(key) => staff = Staff { key, is_in_tie: staff.is_in_tie }
       :barline => staff.overrides.clear()
-      :chord(_) | :no_chord | :rest(_) => {}
+      :chord(_) | :no_chord | :rest(_) | :time(_) => {}
     }
 
     marks.push(Mark { symbol: item.symbol, has_accidental })
@@ -105,13 +105,13 @@ pub fn mark_accidentals(items: [Item]) -> List<Mark> {
 
 fn into_bars(take marks: List<Mark>) -> List<Bar> {
   claim marks_in(result) == without_barlines(old marks)
-  claim result.size == 1 or every bar in result { has_more_than_keys(bar) }
+  claim result.size == 1 or every bar in result { has_more_than_signatures(bar) }
 
   var bars = List<Bar>(), bar = Bar {}, has_music = false
   for at, mark in take marks {
     invariant marks_in(bars) + bar.marks == without_barlines((old marks)[..at])
-    invariant every done in bars { has_more_than_keys(done) }
-    invariant if has_music { has_more_than_keys(bar) }
+    invariant every done in bars { has_more_than_signatures(done) }
+    invariant if has_music { has_more_than_signatures(bar) }
 
     // An opening or doubled barline doesn't make a bar, or the bar numbers would be off.
     if mark.symbol is not :barline {
@@ -123,7 +123,7 @@ fn into_bars(take marks: List<Mark>) -> List<Bar> {
     }
   }
 
-  // Keys that no music follows go at the end of the last bar, if there is one.
+  // Keys and times that no music follows go at the end of the last bar, if there is one.
   if not has_music and not bars.is_empty() {
     bars[bars.size - 1].marks.append(bar.marks)
   } else if not bar.marks.is_empty() {
@@ -136,7 +136,7 @@ fn into_bars(take marks: List<Mark>) -> List<Bar> {
 // Any of these makes a bar. A chord symbol does too, since a guitar's part may have nothing else.
 table is_music(symbol: Symbol) -> Bool {
   :note(_) or :rest(_) or :chord(_) or :no_chord => true
-  :key(_) or :barline                            => false
+  :key(_) or :time(_) or :barline                => false
 }
 
 fn accidental(sharps: Int) -> Text {
@@ -158,7 +158,7 @@ pub Mark is Shown {
         signs = key.signature()
         if signs == 0 { "({key})" } else { "({key} {signs.abs()}{accidental(signs.sign())})" }
       }
-      :chord(_) | :no_chord | :rest(_) | :barline => "{@symbol}"
+      :chord(_) | :no_chord | :rest(_) | :time(_) | :barline => "{@symbol}"
     }
   }
 }

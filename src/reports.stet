@@ -8,8 +8,16 @@ pub fn page(score: Score) -> Text { score.parts.map(part_page).join("\n") }
 
 fn part_page(part: Part) -> Text {
   var text = "{part.title()}\n"
-  for at, bar in pages.lay_out(part.items) { text.add("  bar {at + 1}: {bar}\n") }
+  for at, bar in shown_bars(part.items) { text.add("  bar {at + 1}: {bar}\n") }
   text
+}
+
+// Reports don't show times, so a part that has nothing else has no bar.
+fn shown_bars(items: [Item]) -> List<Bar> {
+  var bars = pages.lay_out(items)
+  for edit bar in bars { bar.marks.retain(mark => mark.symbol is not :time(_)) }
+  bars.retain(bar => not bar.marks.is_empty())
+  bars
 }
 
 type AccidentalCounts { in_old: Int = 0, in_new: Int = 0 }
@@ -25,8 +33,8 @@ AccidentalCounts is Shown {
 pub fn compare(both: Comparison) -> Text {
   var text = "", total = AccidentalCounts {}
   for at, part in both.new_score.parts {
-    old_bars = pages.lay_out(both.old_score.parts[at].items.map(with_printable_key))
-    new_bars = pages.lay_out(part.items)
+    old_bars = shown_bars(both.old_score.parts[at].items.map(with_printable_key))
+    new_bars = shown_bars(part.items)
     counts = AccidentalCounts {
       in_old: count_accidentals(old_bars),
       in_new: count_accidentals(new_bars),

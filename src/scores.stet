@@ -7,12 +7,17 @@ import ./pitches { Pitch, Spelling }
 pub data Note { pitch: Pitch, length: Text, is_tied: Bool }
 pub data Chord { root: Spelling, quality: Text, bass: Spelling? }
 
+pub type Beats = Int where 1 <= it <= 32
+pub type BeatType = Int where it is 1 | 2 | 4 | 8 | 16 | 32
+pub data TimeSignature { beats: Beats, beat_type: BeatType }
+
 pub type Symbol =
   | note(Note)
   | rest(length: Text)
   | chord(Chord)
   | no_chord
   | key(Tonality)
+  | time(TimeSignature)
   | barline
 
 // `before` is all the text since the last symbol: spaces, comments and headings.
@@ -77,6 +82,10 @@ pub Chord is Shown {
   }
 }
 
+pub TimeSignature is Shown {
+  fn text(self) -> Text { "{@beats}/{@beat_type}" }
+}
+
 pub Symbol is Shown {
   fn text(self) -> Text {
     match self {
@@ -85,6 +94,7 @@ pub Symbol is Shown {
       :chord(chord) => "{chord}"
       :no_chord => "[N.C.]"
       :key(key) => "{key}"
+      :time(time) => "{time}"
       :barline => "|"
     }
   }

@@ -83,7 +83,7 @@ spec fn symbols_are_apart(from: Symbol, to: Symbol, semitones: Int, fifths: Int)
       and if a.bass is some(low) and b.bass is some(high) { high.fifths() == low.fifths() + fifths }
     :key(a) =>
       to is :key(b) and b.tonic.fifths() == a.tonic.fifths() + fifths and a.is_minor == b.is_minor
-    :rest(_) | :no_chord | :barline => to == from
+    :rest(_) | :no_chord | :time(_) | :barline => to == from
   }
 }
 
@@ -235,6 +235,6 @@ fn move_symbol(symbol: Symbol, interval: Interval) -> Symbol {
       bass: chord.bass.map(bass => bass.moved(interval)),
     })
     :key(key) => :key(key.moved(interval))
-    :rest(_) | :no_chord | :barline => symbol
+    :rest(_) | :no_chord | :time(_) | :barline => symbol
   }
 }

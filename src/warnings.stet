@@ -87,6 +87,6 @@ fn spellings_in(symbol: Symbol) -> List<Spelling> {
     :note(note) => [note.pitch.spelling]
     :chord(chord) => if chord.bass is some(bass) { [chord.root, bass] } else { [chord.root] }
     :key(key) => [key.tonic]
-    :rest(_) | :no_chord | :barline => []
+    :rest(_) | :no_chord | :time(_) | :barline => []
   }
 }
