@@ -19,7 +19,7 @@ Barline = namedtuple("Barline", "")
 # `before` is all the text since the last symbol, and `ending` is what follows the very last one.
 # They hold the spaces, comments and headings, so that a score is written as it was laid out.
 Item = namedtuple("Item", "line before symbol")
-Part = namedtuple("Part", "line name range items")
+Part = namedtuple("Part", "line name range clef items")
 Score = namedtuple("Score", "parts ending")
 
 NATURALS = {"C": 0, "D": 2, "E": 4, "F": 5, "G": 7, "A": 9, "B": 11}
@@ -89,6 +89,8 @@ class Reader:
             raise self.error("expected a part first, as in 'part Violin'")
         elif first == "range":
             self.set_range(rest)
+        elif first == "clef":
+            self.set_clef(" ".join(rest))
         elif first == "key":
             self.add(words[-1], self.parse_key(" ".join(rest)))
             self.has_key = True
@@ -107,7 +109,7 @@ class Reader:
         if name in self.part_names:
             raise self.error("there's already a part of that name")
         self.part_names.add(name)
-        self.parts.append(Part(self.line, name, None, []))
+        self.parts.append(Part(self.line, name, None, None, []))
         self.has_key = self.is_in_bar = False
 
     def set_range(self, words):
@@ -120,6 +122,13 @@ class Reader:
         if self.parts[-1].range:
             raise self.error("the part already has a range")
         self.parts[-1] = self.parts[-1]._replace(range=(low, high))
+
+    def set_clef(self, name):
+        if name not in ("treble", "alto", "bass"):
+            raise self.error("expected 'clef treble', 'clef alto' or 'clef bass'")
+        if self.parts[-1].clef:
+            raise self.error("the part already has a clef")
+        self.parts[-1] = self.parts[-1]._replace(clef=name)
 
     def parse_pitch(self, spelling, octave):
         pitch = Pitch(parse_spelling(spelling), int(octave))

@@ -1,7 +1,7 @@
 """The Python side of legacy.stet. It converts the old module's values to Stet's."""
 import notelist
 from stet import (
-    Chord, InstrumentRange, Item, Letter, Mistake, Note, Part, Pitch, Score, Spelling, Symbol,
+    Chord, Clef, InstrumentRange, Item, Letter, Mistake, Note, Part, Pitch, Score, Spelling, Symbol,
     TimeSignature, Tonality,
 )
 
@@ -26,7 +26,8 @@ def convert_score(score):
 
 def convert_part(part):
     items = [Item(item.line, item.before, convert_symbol(item.symbol)) for item in part.items]
-    return Part(part.line, part.name, part.range and InstrumentRange(*map(convert_pitch, part.range)), items)
+    instrument_range = part.range and InstrumentRange(*map(convert_pitch, part.range))
+    return Part(part.line, part.name, instrument_range, Clef(part.clef or "treble"), items)
 
 
 def convert_symbol(symbol):

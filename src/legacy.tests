@@ -110,3 +110,25 @@ test "a time needs a part, and doesn't stand in for its key" {
     reason,
   }
 }
+
+test "a clef stands anywhere in its own part, and the default is treble" {
+  text = "part A\nclef alto\nkey C\npart B\npart C\nkey C\nC3/4~\nclef  bass % low\nC3/4\n"
+    + "part D\nkey C\nC4/1 |\nclef treble"
+  score = Legacy.read_score(text)
+  expect score.parts.map(part => part.clef) == [:alto, :treble, :bass, :treble]
+  expect "{score}" == text
+}
+
+test "a malformed or misplaced clef is refused" {
+  expected = "expected 'clef treble', 'clef alto' or 'clef bass'"
+  for (text, line, reason) in [
+    ("clef bass\npart A", 1, "expected a part first, as in 'part Violin'"),
+    ("part A\nclef", 2, expected),
+    ("part A\nclef tenor", 2, expected),
+    ("part A\nclef Bass", 2, expected),
+    ("part A\nkey C\nclef bass C3/1", 3, expected),
+    ("part A\nclef treble\nclef treble", 3, "the part already has a clef"),
+  ] {
+    expect Legacy.read_score(text) fails Mistake { line, reason }
+  }
+}

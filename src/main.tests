@@ -456,14 +456,25 @@ test "a time inside a bar is refused with its line" with scenarios {
   })
 }
 
-test "shift, page and compare treat times as they do comments" (steps: List<Step>) with scenarios {
-  with_comments = "part Tacet\n%time 6/8\npart Flute\n%time 2/2\nkey Dm\n"
+fn uncommented(text: Str) -> Text { text.replace("%time", "time").replace("%clef", "clef") }
+
+test "shift, page and compare treat times and clefs as they do comments" (steps: List<Step>)
+    with scenarios {
+  with_comments = "part Tacet\n%time 6/8\npart Flute\n%time 2/2\n%clef alto\nkey Dm\n"
     + note_list(steps).replace("|\n", "|\n%time  3/4 % waltz\n")
-  uncommented = with_comments.replace("%time", "time")
   command = sim.one_of(["shift", "page", "compare"])
   with_tool(() => {
     plain = run_command("{command} - --to F#m", input: with_comments)
-    expect run_command("{command} - --to F#m", input: uncommented)
-      == CommandResult { stdout: plain.stdout.replace("%time", "time"), stderr: plain.stderr }
+    expect run_command("{command} - --to F#m", input: uncommented(with_comments))
+      == CommandResult { stdout: uncommented(plain.stdout), stderr: plain.stderr }
+  })
+}
+
+test "shift writes times and clefs back as they were" with scenarios {
+  heading = "part Bass\ntime  2/4 % milonga\nclef bass\nrange E2 G4\n"
+  input = heading + "key Dm\nD3/8. A2/16 |\ntime 4/4\nBb2/5 |\n"
+  stdout = heading + "key Em\nE3/8. B2/16 |\ntime 4/4\nC3/5 |\n"
+  with_tool(() => {
+    expect run_command("shift - --up M2", input: input) == CommandResult { stdout }
   })
 }

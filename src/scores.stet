@@ -24,7 +24,8 @@ pub type Symbol =
 pub data Item { line: Int, before: Text, symbol: Symbol }
 
 pub data InstrumentRange { lowest: Pitch, highest: Pitch }
-pub data Part { line: Int, name: Text, range: InstrumentRange?, items: List<Item> }
+pub type Clef = treble | alto | bass
+pub data Part { line: Int, name: Text, range: InstrumentRange?, clef: Clef, items: List<Item> }
 
 // `ending` is the text after the last symbol.
 pub data Score { parts: List<Part>, ending: Text }

@@ -94,6 +94,7 @@ pub fn transpose(score: Score, interval: Interval, accepted: [Tonality] = []) ->
     result.parts[at].line == part.line
       and result.parts[at].name == part.name
       and result.parts[at].range == part.range
+      and result.parts[at].clef == part.clef
   }
 
   claim every at, part in score.parts {
