@@ -5,7 +5,8 @@ import ./players
 import ./scores { Item, Note, Symbol, key_before }
 import ./ties
 
-pub data Mark { symbol: Symbol, has_accidental: Bool }
+// `is_in_tie` says that the last note before this symbol is tied to the next.
+pub data Mark { symbol: Symbol, has_accidental: Bool, is_in_tie: Bool }
 pub data Bar { marks: List<Mark> = [] }
 
 // What a player keeps in mind while reading.
@@ -64,6 +65,7 @@ pub spec fn without_barlines(marks: [Mark]) -> [Mark] {
 
 pub fn mark_accidentals(items: [Item]) -> List<Mark> {
   claim result.size == items.size and every at, item in items { result[at].symbol == item.symbol }
+  claim every at, mark in result { mark.is_in_tie == players.is_held(items, at) }
   claim if ties.share_spelling(items) { players.has_just_the_needed_signs(items, result) }
 
   var marks = List<Mark>(), staff = Staff {}
@@ -71,6 +73,7 @@ pub fn mark_accidentals(items: [Item]) -> List<Mark> {
     invariant marks.size == at and every done in 0..at { marks[done].symbol == items[done].symbol }
     invariant staff.key.signs() == (key_before(items, at)?.signs() else 0)
     invariant staff.is_in_tie == players.is_held(items, at)
+    invariant every done, mark in marks { mark.is_in_tie == players.is_held(items, done) }
     invariant if ties.share_spelling(items) {
       every line: Int { staff.follows_players(items, marks, line) }
     }
@@ -89,6 +92,7 @@ pub fn mark_accidentals(items: [Item]) -> List<Mark> {
       }
     }
 
+    is_in_tie = staff.is_in_tie
     var has_accidental = false
     match item.symbol {
       :note(note) => has_accidental = staff.place(note)
@@ -97,7 +101,7 @@ pub fn mark_accidentals(items: [Item]) -> List<Mark> {
       :chord(_) | :no_chord | :rest(_) | :time(_) => {}
     }
 
-    marks.push(Mark { symbol: item.symbol, has_accidental })
+    marks.push(Mark { symbol: item.symbol, has_accidental, is_in_tie })
   }
 
   marks

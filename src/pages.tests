@@ -36,6 +36,12 @@ test "a tie into an accepted key stays on its line, and the next note there says
     == ["(G#m 5♯) G4/2~", "(Ab 4♭) G4/4 A4/4 ♮G4/4 G4/4"]
 }
 
+test "a tie covers all that follows its first note, up to its last" {
+  score = Legacy.read_score("part A\nkey C\nC4/2~ | [G7] | C4/4~ C4/8 C4/8")
+  expect lay_out(score.parts[0].items).map(bar => bar.marks.map(mark => mark.is_in_tie))
+    == [[false, false], [true], [true, true, false]]
+}
+
 test "opening and doubled barlines make no bars" {
   expect page("C", "| C4/1 | | r/1 |") == "(C) C4/1 | r/1"
 }
