@@ -138,7 +138,7 @@ fn into_bars(take marks: List<Mark>) -> List<Bar> {
 }
 
 // Any of these makes a bar. A chord symbol does too, since a guitar's part may have nothing else.
-table is_music(symbol: Symbol) -> Bool {
+pub table is_music(symbol: Symbol) -> Bool {
   :note(_) or :rest(_) or :chord(_) or :no_chord => true
   :key(_) or :time(_) or :barline                => false
 }

@@ -1,0 +1,78 @@
+// A page's bar as it's exported: a row of notes and rests, each with what's written before it.
+import ./keys { Tonality }
+import ./lengths { Length }
+import ./pages { Bar, Mark }
+import ./scores { Chord, Note, TimeSignature }
+
+pub data Measure { time: TimeSignature, events: List<Event> }
+pub data Event { signs: List<Sign>, sound: Sound }
+
+pub type Sign = change(Change) | chord(Chord) | no_chord
+pub data Change { key: Tonality? = none, time: TimeSignature? = none }
+
+pub type Sound = note(WrittenNote, Length) | rest(Length) | bar_rest(TimeSignature)
+pub data WrittenNote { note: Note, has_accidental: Bool, ends_tie: Bool }
+
+// Why a bar can't be exported.
+pub data Flaw { reason: Text }
+
+pub fn Sound.duration(self) -> Int {
+  match self {
+    :note(_, length) | :rest(length) => length.duration()
+    :bar_rest(time) => lengths.full_bar(time)
+  }
+}
+
+pub fn Measure.duration(self) -> Int { @events.sum(event => event.sound.duration()) }
+
+// What carries over from bar to bar. A key or a time is pending until music follows it.
+pub data Signatures { time: TimeSignature? = none, pending: Change = Change {} }
+
+fn Signatures.take_pending(edit self) -> Change? {
+  if @pending.key is none and @pending.time is none { return none }
+  @time = @pending.time else @time
+  replace(edit @pending, Change {})
+}
+
+pub fn Measure.of(bar: Bar, edit signatures: Signatures) -> Measure {
+  var events = List<Event>(), signs = List<Sign>()
+  for mark in bar.marks {
+    if pages.is_music(mark.symbol) and signatures.take_pending() is some(change) {
+      signs.push(:change(change))
+    }
+
+    match mark.symbol {
+      :key(key) => signatures.pending.key = key
+      :time(time) => signatures.pending.time = time
+      :chord(chord) => signs.push(:chord(chord))
+      :no_chord => signs.push(:no_chord)
+      :note(note) =>
+        events.push(Event { signs: replace(edit signs, []), sound: sound_of(note, mark) })
+      :rest(length) =>
+        events.push(Event { signs: replace(edit signs, []), sound: :rest(parse_length(length)) })
+      :barline => {}
+    }
+  }
+
+  time = signatures.time else fail Flaw { reason: "expected a time before it, as in 'time 2/4'" }
+  if events.is_empty() {
+    if bar.marks.any(mark => mark.is_in_tie) {
+      fail Flaw { reason: "a tie passes over it, and it has no note" }
+    }
+
+    events.push(Event { signs, sound: :bar_rest(time) })
+  } else if not signs.is_empty() {
+    fail Flaw { reason: "a chord symbol follows its last note or rest" }
+  }
+
+  Measure { time, events }
+}
+
+fn sound_of(note: Note, mark: Mark) -> Sound {
+  written = WrittenNote { note, has_accidental: mark.has_accidental, ends_tie: mark.is_in_tie }
+  :note(written, parse_length(note.length))
+}
+
+fn parse_length(text: Str) -> Length {
+  Length.parse(text) else fail Flaw { reason: "/{text} isn't a length that can be exported" }
+}
