@@ -2,7 +2,8 @@
 import ./keys { Tonality }
 import ./lengths { Length }
 import ./pages { Bar, Mark }
-import ./scores { Chord, Note, TimeSignature }
+import ./pitches { Spelling }
+import ./scores { Chord, Note, Symbol, TimeSignature }
 
 pub data Measure { time: TimeSignature, events: List<Event> }
 pub data Event { signs: List<Sign>, sound: Sound }
@@ -38,9 +39,11 @@ pub fn Measure.of(bar: Bar, edit signatures: Signatures) -> Measure {
   var events = List<Event>(), signs = List<Sign>()
   for mark in bar.marks {
     if pages.is_music(mark.symbol) and signatures.take_pending() is some(change) {
+      if change.key is some(key) { check_key(key) }
       signs.push(:change(change))
     }
 
+    check_spelling(mark.symbol)
     match mark.symbol {
       :key(key) => signatures.pending.key = key
       :time(time) => signatures.pending.time = time
@@ -75,4 +78,29 @@ fn sound_of(note: Note, mark: Mark) -> Sound {
 
 fn parse_length(text: Str) -> Length {
   Length.parse(text) else fail Flaw { reason: "/{text} isn't a length that can be exported" }
+}
+
+fn check_key(key: Tonality) {
+  if key.signature().abs() <= 7 { return }
+  simpler = key.simpler_equivalent() else panic("a key of over six signs has a simpler one")
+  fail Flaw { reason: "{key} has more than seven signs. To mend it, add --accept {simpler}" }
+}
+
+fn is_beyond_triple(spelling: Spelling) -> Bool { not -3 <= spelling.sharps <= 3 }
+
+fn check_spelling(symbol: Symbol) {
+  has_too_many_signs = match symbol {
+    :note(note) => is_beyond_triple(note.pitch.spelling)
+    :chord(chord) =>
+      is_beyond_triple(chord.root) or (chord.bass is some(bass) and is_beyond_triple(bass))
+    :rest(_) | :no_chord | :key(_) | :time(_) | :barline => false
+  }
+
+  if has_too_many_signs {
+    fail Flaw { reason: "{symbol} needs more than a triple sharp or flat" }
+  }
+
+  if symbol is :note(note) and note.pitch.octave < 0 {
+    fail Flaw { reason: "{symbol} is below octave 0" }
+  }
 }

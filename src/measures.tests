@@ -61,3 +61,22 @@ test "a bar that can't be written says why" {
     expect measures_of(music) fails Flaw { reason }
   }
 }
+
+test "a key of more than seven signs is refused, but only if it would be written" {
+  (key, simpler) = each(("G#", "Ab"), ("Fb", "E"), ("E#m", "Fm"), ("Dbm", "C#m"), ("C####", "E"))
+  reason = "{key} has more than seven signs. To mend it, add --accept {simpler}"
+  expect measures_of("time 2/4\nr/4\nkey {key}\nr/4") fails Flaw { reason }
+  expect outline("time 2/4\nkey {key}\nkey C#\nr/4\nkey Abm\nr/4\nkey {key}")
+    == ["(C# 2/4) 192 (Abm -) 192"]
+}
+
+test "a triple sign and octave 0 are as far as a measure goes" {
+  expect measures_of("time 4/4\n[F###/Bbbb] F###4/4 Bbbb4/4 C0/4 Cb0/4") succeeds
+
+  for word in ["F####4/4", "Bbbbb4/4", "[F####m]", "[C/Bbbbb]"] {
+    reason = "{word} needs more than a triple sharp or flat"
+    expect measures_of("time 1/4\n{word}") fails Flaw { reason }
+  }
+
+  expect measures_of("time 1/4\nB#-1/4") fails Flaw { reason: "B#-1/4 is below octave 0" }
+}
