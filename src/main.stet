@@ -6,8 +6,10 @@ import io
 import system
 import ./comparison { Comparison, Disagreement }
 import ./destinations { Destination }
+import ./exports { Export, Refusal }
 import ./intervals { Interval }
 import ./keys { Tonality }
+import ./musicxml
 import ./reports
 import ./scores { Mistake, Score }
 import ./warnings
@@ -17,6 +19,7 @@ type Command =
   | shift(file: cli.FileOrDash, Options)    // write the transposed note list
   | page(file: cli.FileOrDash, Options)     // show each part as its player will see it
   | compare(file: cli.FileOrDash, Options)  // compare each part with the old transposition
+  | export(file: cli.FileOrDash, Options)   // write the transposed score as MusicXML
 
 data Options {
   up: Text?,                 // go up by an interval, such as m3 or P5
@@ -96,6 +99,10 @@ spec fn Command.has_printed(self, options: Options, both: Comparison) -> Bool {
     :shift(_, given) => given == options and io.printed() == "{both.new_score}".bytes
     :page(_, given) => given == options and io.printed() == reports.page(both.new_score).bytes
     :compare(_, given) => given == options and io.printed() == reports.compare(both).bytes
+    :export(_, given) => given == options and any exported: Export {
+      Export.of(both.new_score) returns exported
+        and io.printed() == musicxml.document(exported).bytes
+    }
   }
 }
 
@@ -114,12 +121,14 @@ fn run(command: Command) {
     }
   }
 
-  :shift(file, options) | :page(file, options) | :compare(file, options) = command
+  :shift(file, options) | :page(file, options) | :compare(file, options) | :export(file, options) =
+    command
   both = transpose_file(file, options)
   io.write_stdout(match command {
     :shift(_, _) => "{both.new_score}"
     :page(_, _) => reports.page(both.new_score)
     :compare(_, _) => reports.compare(both)
+    :export(_, _) => musicxml.document(Export.of(both.new_score))
   })
 
   // The run mustn't succeed if a warning is lost, and io.print_error wouldn't tell us.
@@ -142,6 +151,7 @@ fn main() -> u8 {
   run(command) catch failure {
     return match failure {
       Mistake(e) => io.report(1, "transposer: line {e.line}: {system.unquoted_line(e.reason)}")
+      Refusal(e) => io.report(1, "transposer: {system.unquoted_line(e.text())}")
       BadOption(e) => cli.report(cli.invalid("transposer", e.reason))
       io.Error(e) => io.report(2, "transposer: {e}")
       Disagreement(_) =>

@@ -182,7 +182,7 @@ test "a wrong command line exits with 2" with scenarios {
 
 test "when the two transpositions sound different, it exits with 3 and prints no music"
     with scenarios {
-  command = each("shift", "page", "compare")
+  command = each("shift", "page", "compare", "export")
 
   // Only the last note is wrong. If all were well, this interval would also raise a range flag.
   old_text = "{Legacy.transpose(duet, -3)}"
@@ -383,7 +383,7 @@ test "a repeated part is refused" with scenarios {
     + "part First   Violin % refrain\n{each("key D\n", "")}A3/4 G3/4 |\n"
   stderr = "transposer: line 9: there's already a part of that name\n"
   with_tool(() => {
-    expect run_command("{each("shift", "page", "compare")} - --down M2", input: input)
+    expect run_command("{each("shift", "page", "compare", "export")} - --down M2", input: input)
       == CommandResult { exit_code: 1, stderr }
   })
 }
