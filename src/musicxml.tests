@@ -1,5 +1,8 @@
 // These tests run `export`. The files in golden/ are the arranger's own examples of its layout.
+import sim
 import server/scenarios { CommandResult, run_command }
+import ./export_model
+import ./helpers { NoteName }
 import ./main
 
 const duet_xml: Str = embed "golden/duet.musicxml"
@@ -115,4 +118,110 @@ test "no name makes the XML ill-formed" with scenarios {
     expect run_command("export - --up P1", input: input).stdout
       .contains("<part-name>{name}</part-name>")
   })
+}
+
+// Returns the exit code.
+fn compare_with_model(input: Str, options: Str) -> Int {
+  shifted = run_command("shift - {options}", input: input)
+  outcome = run_command("export - {options}", input: input)
+  if shifted.exit_code != 0 {
+    expect outcome == shifted
+  } else if export_model.refusal(shifted.stdout) is some(start) {
+    expect outcome.exit_code == 1 and outcome.stdout == ""
+    expect outcome.stderr.starts_with("transposer: {start}")
+  } else {
+    page = run_command("page - {options}", input: input).stdout
+    stdout = export_model.document(shifted.stdout, page)
+    expect outcome == CommandResult { stdout, stderr: shifted.stderr }
+  }
+
+  outcome.exit_code
+}
+
+test "every accidental, length and kind of chord is written as the model has it" with scenarios {
+  input = """
+    part A
+    key C
+    time 32/1
+    C#4/1 C4/2. Cb4/4.. C##4/8 Cbb4/16 C###4/32 Cbbb4/64.. D#4/3~ D#4/6 r/12 r/24 r/48
+    [C] [Cm] [C7] [Cm7] [Cmaj7] [Cm7b5] [Cdim7] [C°7] [Cø7] [CM7] [Cmin] [Cdim] [C###/Cbbb] r/64
+    """
+  with_tool(() => { expect compare_with_model(input, "--up P1") == 0 })
+}
+
+// Ways to fill a quarter, in which x is the note.
+table Rhythm | pattern: Str {
+  plain      | "x/4"
+  dotted     | "x/8. x/16"
+  triplet    | "x/12~ x/12 x/12"
+  broken     | "x/16 r/8 x/16"
+}
+
+type Lead = chord(NoteName) | no_chord | major | minor
+data Beat { leads: List<Lead>, note: NoteName, rhythm: Rhythm, is_tied: Bool }
+type Beats = List<Beat> where 1 <= it.size <= 3
+type DrawnBars = List<Beats> where 1 <= it.size <= 5
+
+fn Lead.written(self) -> Text {
+  match self {
+    :chord(name) => "[{name.letter.text}m7/{name}] "
+    :no_chord => "[N.C.] "
+    :major => "\nkey D\n"
+    :minor => "\nkey Gm\n"
+  }
+}
+
+// A tune, and a guitar that has a chord for each bar. Their times differ, but are equally long.
+fn arrangement(bars: DrawnBars, has_short_ends: Bool) -> Text {
+  var tune = "part Tacet\npart Viola\nclef alto\nrange C4 A4\nkey Dm\n", held: NoteName? = none
+  var guitar = "part Guitar\nkey Dm\n", time = 0
+  for at, beats in bars {
+    is_short = has_short_ends and (at == 0 or at == bars.size - 1)
+    wanted = if is_short { 4 } else { beats.size }
+    if replace(edit time, wanted) != wanted {
+      tune.add("time {time}/4\n")
+      guitar.add("time {2 * time}/8\n")
+    }
+
+    for index, beat in beats {
+      note = held else beat.note
+      is_last = at == bars.size - 1 and index == beats.size - 1
+      held = if beat.is_tied and not is_last { note } else { none }
+      for lead in beat.leads { tune.add(lead.written()) }
+      tune.add(beat.rhythm.pattern.replace("x", "{note}4") + if held is none { " " } else { "~ " })
+    }
+
+    tune.add("|\n")
+    guitar.add("[Dm] [A7] {if is_short { "r/4 ".repeat(beats.size) } else { "" }}|\n")
+  }
+
+  tune + guitar
+}
+
+test "a well-counted arrangement is exported as the model has it" (
+  bars: DrawnBars,
+  has_short_ends: Bool,
+) with scenarios {
+  options = sim.one_of(["--up P1", "--up m3", "--down M3", "--to C#m", "--to G#m --accept Ab"])
+  with_tool(() => {
+    expect compare_with_model(arrangement(bars, has_short_ends), options) == 0
+  })
+}
+
+test "one with slips is refused just where the model refuses it" (
+  bars: DrawnBars,
+  has_short_ends: Bool,
+) with scenarios {
+  slips = [
+    " ", "r/8 |", "r/7 |", "[C] |", "| [G7] |", "| r/4 |", "| |", "\nkey D#\n|", "|\ntime 2/4\n",
+  ]
+  var input = arrangement(bars, has_short_ends)
+  for _ in 0..2 {
+    pieces = input.split('|').map(piece => copy piece)
+    at = 1 + Sim.below(pieces.size - 1)
+    input = pieces[..at].join("|") + sim.one_of(slips) + pieces[at..].join("|")
+  }
+
+  options = sim.one_of(["--up P1", "--up m3", "--up AA1", "--down M30"])
+  with_tool(() => { _ = compare_with_model(input, options) })
 }
