@@ -5,7 +5,42 @@ import ./pages
 import ./scores { Clef, Part, Score }
 
 pub data ExportedPart { title: Text, clef: Clef, measures: List<Measure> }
+
 pub type Export { pub readonly parts: List<ExportedPart> }
+  claim every part in @parts { keeps_time(part.measures) }
+  // Each bar starts at the same moment in every part, and the parts end together.
+  claim every one in @parts {
+    every other in @parts {
+      one.measures.size == other.measures.size and every bars in 0..=one.measures.size {
+        elapsed(one.measures, bars) == elapsed(other.measures, bars)
+      }
+    }
+  }
+
+// How long it takes to play the first few bars.
+spec fn elapsed(all: [Measure], bars: Int) -> Int {
+  if bars <= 0 or bars > all.size { return 0 }
+  elapsed(all, bars - 1) + all[bars - 1].span()
+}
+
+// No bar is longer than its time, and only the first and the last may be shorter.
+spec fn keeps_time(all: [Measure]) -> Bool {
+  every at, measure in all { fits_time(measure, at == 0 or at == all.size - 1) }
+}
+
+spec fn fits_time(measure: Measure, may_be_short: Bool) -> Bool {
+  (played, written) = (measure.span() * measure.time.beat_type, 768 * measure.time.beats)
+  played == written or (may_be_short and played < written)
+}
+
+spec fn are_equally_long(one: [Measure], other: [Measure]) -> Bool {
+  one.size == other.size and every at, measure in one { measure.span() == other[at].span() }
+}
+
+proof fn equal_bars_start_together(one: [Measure], other: [Measure], bars: Int) {
+  require are_equally_long(one, other)
+  claim elapsed(one, bars) == elapsed(other, bars)
+}
 
 pub type Refusal = no_music | in_bar(title: Text, number: Int, Flaw)
 
@@ -23,18 +58,43 @@ fn has_music(part: Part) -> Bool { part.items.any(item => pages.is_music(item.sy
 pub fn Export.of(score: Score) -> Export {
   var parts = List<ExportedPart>()
   for part in score.parts {
+    invariant every done in parts {
+      keeps_time(done.measures) and are_equally_long(done.measures, parts[0].measures)
+    }
+
     if has_music(part) { parts.push(export_part(part, parts.first())) }
   }
 
   if parts.is_empty() { fail Refusal.no_music }
+  prove every one in parts {
+    every other in parts {
+      every bars in 0..=one.measures.size {
+        elapsed(one.measures, bars) == elapsed(other.measures, bars)
+      }
+    }
+  } by {
+    equal_bars_start_together(one.measures, other.measures, bars)
+  }
+
   Export { parts }
 }
 
 // Each bar gets all its checks before the next gets any, so that the earliest is the one reported.
 fn export_part(part: Part, first_part: read ExportedPart?) -> ExportedPart {
+  claim if succeeds { keeps_time(result.measures) }
+  claim if succeeds and first_part is some(first) {
+    are_equally_long(result.measures, first.measures)
+  }
+
   (title, bars) = (part.title(), pages.lay_out(part.items))
   var done = List<Measure>(), signatures = Signatures {}
   for at, bar in bars {
+    invariant done.size == at
+    invariant every index, each in done { fits_time(each, index == 0 or index == bars.size - 1) }
+    invariant if first_part is some(first) {
+      at <= first.measures.size and are_equally_long(done, first.measures[..at])
+    }
+
     {
       measure = Measure.of(bar, edit signatures)
       check_time(measure, may_be_short: at == 0 or at == bars.size - 1)
@@ -54,6 +114,8 @@ fn export_part(part: Part, first_part: read ExportedPart?) -> ExportedPart {
 }
 
 fn check_time(measure: Measure, may_be_short: Bool) {
+  claim succeeds == fits_time(measure, may_be_short)
+
   excess = measure.duration() - lengths.full_bar(measure.time)
   if excess > 0 or (excess < 0 and not may_be_short) {
     fail Flaw { reason: "it's {difference(excess)} than its time, {measure.time}" }
@@ -61,6 +123,8 @@ fn check_time(measure: Measure, may_be_short: Bool) {
 }
 
 fn check_against(first: ExportedPart, at: Int, measure: Measure) {
+  claim succeeds == (first.measures.get(at) is some(same) and same.span() == measure.span())
+
   other = first.measures.get(at) else fail Flaw { reason: "{first.title} has no such bar" }
   excess = measure.duration() - other.duration()
   if excess != 0 {

@@ -31,6 +31,8 @@ pub fn Length.parse(text: Str) -> Length? {
 }
 
 pub fn Length.duration(self) -> Int {
+  claim 0 < result < 2 * whole_note
+
   plain = whole_note / @shape.per_whole
   dotted = plain * [4, 6, 7][@dots] / 4
   if @is_triplet { dotted * 2 / 3 } else { dotted }

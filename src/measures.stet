@@ -24,7 +24,14 @@ pub fn Sound.duration(self) -> Int {
   }
 }
 
-pub fn Measure.duration(self) -> Int { @events.sum(event => event.sound.duration()) }
+pub fn Measure.duration(self) -> Int {
+  claim result == @span()
+
+  @events.sum(event => event.sound.duration())
+}
+
+// The same, for claims, whose arithmetic can't overflow.
+pub spec fn Measure.span(self) -> Int { @events.sum(event => event.sound.duration()) }
 
 // What carries over from bar to bar. A key or a time is pending until music follows it.
 pub data Signatures { time: TimeSignature? = none, pending: Change = Change {} }
