@@ -1,7 +1,7 @@
 // A score whose bars have been counted, so that its parts can be played together.
 import ./lengths
-import ./measures { Flaw, Measure, Signatures }
-import ./pages
+import ./measures { Flaw, Measure, Signatures, keep_their_lengths, notes_of_events, notes_of_marks }
+import ./pages { Bar }
 import ./scores { Clef, Part, Score }
 
 pub data ExportedPart { title: Text, clef: Clef, measures: List<Measure> }
@@ -55,9 +55,34 @@ pub Refusal is Shown {
 
 fn has_music(part: Part) -> Bool { part.items.any(item => pages.is_music(item.symbol)) }
 
+// Each measure has just its bar's notes, with their spellings, lengths, ties and accidentals.
+spec fn copies_notes(all: [Measure], bars: [Bar]) -> Bool {
+  all.size == bars.size and every at, measure in all {
+    notes_of_events(measure.events) == notes_of_marks(bars[at].marks)
+      and keep_their_lengths(measure.events)
+  }
+}
+
 pub fn Export.of(score: Score) -> Export {
+  claim if succeeds {
+    played = score.parts.filter(has_music)
+    result.parts.size == played.size and every at, part in played {
+      exported = result.parts[at]
+      exported.title == part.title()
+        and exported.clef == part.clef
+        and copies_notes(exported.measures, pages.lay_out(part.items))
+    }
+  }
+
   var parts = List<ExportedPart>()
-  for part in score.parts {
+  for index, part in score.parts {
+    invariant parts.size == score.parts[..index].filter(has_music).size
+    invariant every at, source in score.parts[..index].filter(has_music) {
+      parts[at].title == source.title()
+        and parts[at].clef == source.clef
+        and copies_notes(parts[at].measures, pages.lay_out(source.items))
+    }
+
     invariant every done in parts {
       keeps_time(done.measures) and are_equally_long(done.measures, parts[0].measures)
     }
@@ -81,6 +106,8 @@ pub fn Export.of(score: Score) -> Export {
 
 // Each bar gets all its checks before the next gets any, so that the earliest is the one reported.
 fn export_part(part: Part, first_part: read ExportedPart?) -> ExportedPart {
+  claim if succeeds { result.title == part.title() and result.clef == part.clef }
+  claim if succeeds { copies_notes(result.measures, pages.lay_out(part.items)) }
   claim if succeeds { keeps_time(result.measures) }
   claim if succeeds and first_part is some(first) {
     are_equally_long(result.measures, first.measures)

@@ -33,6 +33,24 @@ pub fn Measure.duration(self) -> Int {
 // The same, for claims, whose arithmetic can't overflow.
 pub spec fn Measure.span(self) -> Int { @events.sum(event => event.sound.duration()) }
 
+pub spec fn notes_of_events(events: [Event]) -> [WrittenNote] {
+  events.flat_map(event => if event.sound is :note(written, _) { [written] } else { [] })
+}
+
+pub spec fn notes_of_marks(marks: [Mark]) -> [WrittenNote] { marks.flat_map(note_of_mark) }
+
+spec fn note_of_mark(mark: Mark) -> [WrittenNote] {
+  :note(note) = mark.symbol else return []
+  [WrittenNote { note, has_accidental: mark.has_accidental, ends_tie: mark.is_in_tie }]
+}
+
+// Each note lasts for the length that the note list gives it.
+pub spec fn keep_their_lengths(events: [Event]) -> Bool {
+  every event in events {
+    if event.sound is :note(written, length) { Length.parse(written.note.length) == length }
+  }
+}
+
 // What carries over from bar to bar. A key or a time is pending until music follows it.
 pub data Signatures { time: TimeSignature? = none, pending: Change = Change {} }
 
@@ -43,8 +61,14 @@ fn Signatures.take_pending(edit self) -> Change? {
 }
 
 pub fn Measure.of(bar: Bar, edit signatures: Signatures) -> Measure {
+  claim if succeeds { notes_of_events(result.events) == notes_of_marks(bar.marks) }
+  claim if succeeds { keep_their_lengths(result.events) }
+
   var events = List<Event>(), signs = List<Sign>()
-  for mark in bar.marks {
+  for at, mark in bar.marks {
+    invariant notes_of_events(events) == notes_of_marks(bar.marks[..at])
+    invariant keep_their_lengths(events)
+
     if pages.is_music(mark.symbol) and signatures.take_pending() is some(change) {
       if change.key is some(key) { check_key(key) }
       signs.push(:change(change))
