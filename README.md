@@ -13,6 +13,7 @@ Building needs Python 3.11 or later and a C compiler. Keep the whole out/ folder
     out/transposer shift examples/tango.notes --down M2    # writes the new note list
     out/transposer page examples/tango.notes --to Cm       # shows the bars as the players see them
     out/transposer compare examples/tango.notes --to Cm    # compares each part with the old way
+    out/transposer export examples/tango.notes --to Cm > tango.musicxml
     out/transposer shift examples/tango.notes --to C#m --accept Db
 
 Every command takes a file, or `-` for standard input, and these options:
@@ -39,14 +40,17 @@ by the same rules in its own keys, except that D#, G# and A# major get the signa
 and Bb.
 
 Notes out of range, parts with notes but no range, simpler keys and triple signs are pointed out on
-standard error, and the exit code stays 0. It's 1 for a mistake in the note list, 2 for a wrong
-option or a failed read or write, and 3 if the two transpositions ever sound different.
+standard error, and the exit code stays 0. It's 1 for a mistake in the note list or a refused
+export, 2 for a wrong option or a failed read or write, and 3 if the two transpositions ever sound
+different.
 
 ## The note list
 
     part Violin    % A comment runs to the end of its line.
     range G3 E7
+    clef treble
     key Dm
+    time 2/4
     [Dm] D4/8. F4/16 Bb4/4~ | [A7b9/C#] Bb4/4 r/4 |
     key D
     F#4/2 |
@@ -59,6 +63,39 @@ C-1 to G9. **Each note names its own sharps or flats,** whatever the key or the 
 
 Chord symbols go in brackets. Write `[C°7]` and `[Cm(maj7)]`, since `[Co7]` and `[Cm/maj7]` are
 refused. `[N.C.]`, spelled just so, means no chord, and no transposition changes it.
+
+A `time` line stands before the part's music or after a barline, and lasts until the next. Its top
+is 1 to 32, and its bottom 1, 2, 4, 8, 16 or 32. `clef treble`, `clef alto` or `clef bass` may stand
+once, anywhere in a part, and the default is treble. Only `export` uses these two lines. `shift`
+writes them back as they were.
+
+## Exporting
+
+    out/transposer export examples/tango.notes --to Cm > tango.musicxml
+
+Open tango.musicxml in your notation program. It has each part that has music, with `page`'s bars
+and accidentals. Every such part needs a `time` line.
+
+- The lengths are 1, 2, 4, 8, 16, 32 and 64, with up to two dots, and the triplets 3, 6, 12, 24 and
+  48, with none. Three `/12` fill a quarter.
+- A short first bar is a pickup. The last bar may be short too.
+- Keys and times are written just before the next music, and left out if none follows.
+- The chord symbols before a note or rest share its length evenly. A bar of chord symbols alone gets
+  a whole-bar rest, so in a pickup write the rest yourself, as in `[A7] r/8`.
+
+If a bar can't be exported, nothing is written, and you're told of the earliest in the first part
+that has one:
+
+    transposer: Violin, bar 3: it's 1/8 shorter than its time, 2/4
+
+These are refused, and so is a note list with no music:
+
+- A bar that has no time, is too long, or is too short and neither first nor last.
+- A bar whose length differs from the first exported part's, or that only one of the two has.
+- Any other length of note or rest.
+- A chord symbol after its bar's last note or rest, or a tie over a bar with no note.
+- A key to be written that has over seven signs. The message says which `--accept` would mend it.
+- A note or chord symbol with more than a triple sign, or a note whose octave is below 0.
 
 ## How sure it is
 
@@ -76,17 +113,24 @@ The proofs start from the score that the Python reader returns, and stop where s
 - With no key accepted, going by an interval and back gives the score that you started with. So
   does `--to` a key, which opens the score in that key, and then `--to` the old one.
 - When `shift` succeeds, it has printed that transposition of what it read, for the options that it
-  was given, and nothing else. `page` and `compare` print their reports of the same score.
+  was given, and nothing else. `page`, `compare` and `export` print their views of the same score.
 - In the new version, a note has an accidental just when a player would misread it without one,
   whether or not they carry a tied-over sign through the bar. Cutting it into bars loses no note,
-  and makes no bar of keys alone unless the part has no music.
+  and makes no bar of keys and times alone unless the part has no music.
 - A part's list of flags has each note that's outside its range, on the right side, and no other.
 - Each note is within its part's range, or the list of warnings flags it or says that its part has
   no range. A run only succeeds once its warnings have been written to standard error.
 - No music is printed from a note list in which two parts' names would be printed alike.
+- An export has the parts that have music, in order. Each bar has just the notes of that bar of the
+  page, in order, with the same spellings, lengths, ties and accidentals.
 
 **Checked on every run:** each note, chord symbol and key sounds the same as in the old
 transposition. It's proved that otherwise no music is printed, and the exit code is 3.
+
+**Checked on every export:** the lengths of the bars. It's proved that a score which passes has each
+bar start at the same moment in every part, that no bar is longer than its time, and that only the
+first and last can be shorter. Which time is in force, and how long each length lasts, are only
+tested.
 
 **Only tested:**
 - The Python, and that a correct note list isn't refused.
@@ -97,3 +141,7 @@ transposition. It's proved that otherwise no music is printed, and the exit code
 - Turning the list of warnings into lines, its order, and that it has no needless warning.
 - The warnings about keys and triple signs.
 - The old version's page, the counts of accidentals, and the rest of what `compare` says.
+- An export's rests, chord symbols, keys and times, and its text as XML, which are compared with a
+  plain model's. So are its other refusals, the bar that they name, and that it refuses nothing
+  else.
+- That `page` and `compare` leave out times and nothing more.

@@ -3,7 +3,7 @@
 set -eu
 awk 'BEGIN {
   for (part = 1; part <= 12; part++) {
-    print "part Violin " part "\nrange G3 E7\nkey Dm"
+    print "part Violin " part "\nrange G3 E7\nkey Dm\ntime 2/4"
     for (bar = 1; bar <= 2500; bar++) print "[Dm] D4/8 F4/8 Bb4/8 C#5/8 |"
   }
 }' > in
@@ -13,3 +13,6 @@ awk 'BEGIN {
 test "$("$PROGRAM" page in --to Fm | tail -n 1)" = '  bar 2500: [Fm] F4/8 A4/8 D5/8 ♮E5/8'
 test "$("$PROGRAM" compare in --to Fm | tail -n 1)" \
   = 'Accidentals in all parts: 90000 old, 30000 new, 60000 saved'
+
+"$PROGRAM" export in --to Fm > xml
+test "$(grep -c '^<note>' xml) $(grep -c '<accidental>' xml)" = '120000 30000'
