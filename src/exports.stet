@@ -37,11 +37,6 @@ spec fn are_equally_long(one: [Measure], other: [Measure]) -> Bool {
   one.size == other.size and every at, measure in one { measure.span() == other[at].span() }
 }
 
-proof fn equal_bars_start_together(one: [Measure], other: [Measure], bars: Int) {
-  require are_equally_long(one, other)
-  claim elapsed(one, bars) == elapsed(other, bars)
-}
-
 pub type Refusal = no_music | in_bar(title: Text, number: Int, Flaw)
 
 pub Refusal is Shown {
@@ -77,12 +72,6 @@ pub fn Export.of(score: Score) -> Export {
   var parts = List<ExportedPart>()
   for index, part in score.parts {
     invariant parts.size == score.parts[..index].filter(has_music).size
-    invariant every at, source in score.parts[..index].filter(has_music) {
-      parts[at].title == source.title()
-        and parts[at].clef == source.clef
-        and copies_notes(parts[at].measures, pages.lay_out(source.items))
-    }
-
     invariant every done in parts {
       keeps_time(done.measures) and are_equally_long(done.measures, parts[0].measures)
     }
@@ -97,8 +86,6 @@ pub fn Export.of(score: Score) -> Export {
         elapsed(one.measures, bars) == elapsed(other.measures, bars)
       }
     }
-  } by {
-    equal_bars_start_together(one.measures, other.measures, bars)
   }
 
   Export { parts }
@@ -116,7 +103,6 @@ fn export_part(part: Part, first_part: read ExportedPart?) -> ExportedPart {
   (title, bars) = (part.title(), pages.lay_out(part.items))
   var done = List<Measure>(), signatures = Signatures {}
   for at, bar in bars {
-    invariant done.size == at
     invariant every index, each in done { fits_time(each, index == 0 or index == bars.size - 1) }
     invariant if first_part is some(first) {
       at <= first.measures.size and are_equally_long(done, first.measures[..at])

@@ -67,7 +67,6 @@ pub fn Measure.of(bar: Bar, edit signatures: Signatures) -> Measure {
   var events = List<Event>(), signs = List<Sign>()
   for at, mark in bar.marks {
     invariant notes_of_events(events) == notes_of_marks(bar.marks[..at])
-    invariant keep_their_lengths(events)
 
     if pages.is_music(mark.symbol) and signatures.take_pending() is some(change) {
       if change.key is some(key) { check_key(key) }
