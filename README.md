@@ -142,6 +142,6 @@ tested.
 - The warnings about keys and triple signs.
 - The old version's page, the counts of accidentals, and the rest of what `compare` says.
 - An export's rests, chord symbols, keys and times, and its text as XML, which are compared with a
-  plain model's. So are its other refusals, the bar that they name, and that it refuses nothing
-  else.
+  plain model's. So are which parts have music, its other refusals, the bar that they name, and
+  that it refuses nothing else.
 - That `page` and `compare` leave out times and nothing more.
