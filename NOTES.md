@@ -1,10 +1,10 @@
 # Notes
 
 ## Open questions
-- **May a `time` line stand after a bar's last note, but before its barline?** A key may. For now
-  the time is refused there, since a bar lasts until its barline, even at the end of a part.
-- **Which bar has a key that stands just before a barline?** `page` shows it in the bar that's
-  ending, and `export` writes it in the next. If it has too many signs, `export` names the next.
+- **How should a passage show a note that's tied in from a bar that isn't shown?** The full page
+  gives it no accidental, but the player can't see the tie's start and would misread it. To keep
+  rule 4, it's written as a fresh note, and the rest of its bar follows from that. So one bar's
+  accidentals can differ from the full page's, and nothing says that the note was held.
 
 ## Rules that must always hold
 1. Every note sounds at exactly the same pitch as in the old transposition.
@@ -20,6 +20,7 @@
    first and last fills its time exactly.
 9. The export has just the notes that `shift` gives, in order, with the same spellings, lengths and
    ties, and just the accidentals that `page` shows.
+10. With `--bars`, I see just the notes, rests and chord symbols of those bars, in order.
 
 ## Other rules
 - Spacing, line breaks, comments and ranges are written back as they were.
@@ -36,12 +37,13 @@
   into or out of such a section keeps the spelling of the tie's start.
 - A key has one simpler equivalent. Where six sharps or six flats would both do, a sharp key gets
   the sharps and a flat key the flats.
-- If `--up`, `--down` or `--to` is repeated, the last one counts.
+- If `--up`, `--down`, `--to` or `--bars` is repeated, the last one counts, and the others aren't
+  checked.
 - Accepting a key that the result doesn't have is only a warning.
 - A triple sharp or flat is written out, since respelling it would break rule 3.
 - An accidental lasts to the next barline or key change, in its own octave.
 - The end of a tie gets no accidental. If it differs from what's in force, the next note on that
-  line in the bar always gets one.
+  line in the bar always gets one. A tie that starts before the bars of `--bars` doesn't count.
 - Key signatures and chord symbols don't count as accidentals.
 - Only `export` checks the lengths of bars.
 - A note, a rest or a chord symbol, even `[N.C.]`, is enough to make a bar. An opening or doubled
@@ -50,6 +52,9 @@
 - A transposition that would take a note below C-1 or above G9 is refused, as the old one is.
 - A chord symbol with an unknown quality is refused, so that `[Do7]` isn't read as a chord on D.
 - A time is one word with no leading zeros, so `time 2 / 4` and `time 02/4` are refused.
+- A `time` line between a bar's last note and its barline is refused, though a key may stand there.
+- A key just before a barline is shown by `page` in the bar that's ending. It's exported in the next
+  bar, and a refusal names that bar.
 - A part's second `clef` line is refused, even if it names the same clef.
 - `export` writes a key or a time even if it repeats the one in force.
 - Parts may have different times, such as 3/4 and 6/8, so long as their bars are equally long.
@@ -58,3 +63,7 @@
 - When only one of two parts has a bar, `export` names the later part, even if that one lacks it.
 - A refused export gives one reason, and none of the warnings.
 - XML can't hold U+FFFE or U+FFFF, so in a name they're exported as U+FFFD, like control characters.
+- A number in `--bars` may have leading zeros, and may be of any size.
+- `--bars` counts bars as `page` does, so a part of keys alone has a bar 1.
+- A first bar that no part has is refused with none of the warnings. A mistake in the note list is
+  reported ahead of it.
