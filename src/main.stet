@@ -10,16 +10,17 @@ import ./exports { Export, Refusal }
 import ./intervals { Interval }
 import ./keys { Tonality }
 import ./musicxml
-import ./reports
+import ./passages { Passage }
+import ./reports { NoSuchBar }
 import ./scores { Mistake, Score }
 import ./warnings
 
 // Transposes every part of a note list, and keeps its spelling.
 type Command =
-  | shift(file: cli.FileOrDash, Options)    // write the transposed note list
-  | page(file: cli.FileOrDash, Options)     // show each part as its player will see it
+  | shift(file: cli.FileOrDash, Options)  // write the transposed note list
+  | page(file: cli.FileOrDash, Options, PageOptions)  // show each part as its player will see it
   | compare(file: cli.FileOrDash, Options)  // compare each part with the old transposition
-  | export(file: cli.FileOrDash, Options)   // write the transposed score as MusicXML
+  | export(file: cli.FileOrDash, Options)  // write the transposed score as MusicXML
 
 data Options {
   up: Text?,                 // go up by an interval, such as m3 or P5
@@ -28,7 +29,12 @@ data Options {
   accepted: List<Tonality>,  // use this simpler key in place of its equivalent
 }
 
+data PageOptions {
+  bars: Passage?,  // show only these bars, such as 5-8 or 5
+}
+
 Command is cli.Cli
+PageOptions is cli.Cli { bars as "--bars BARS" }
 
 Options is cli.Cli {
   up as "--up INTERVAL", down as "--down INTERVAL", to as "--to KEY", accepted as "--accept KEY"
@@ -97,7 +103,12 @@ fn not_utf8(bytes: [u8]) -> Mistake {
 spec fn Command.has_printed(self, options: Options, both: Comparison) -> Bool {
   match self {
     :shift(_, given) => given == options and io.printed() == "{both.new_score}".bytes
-    :page(_, given) => given == options and io.printed() == reports.page(both.new_score).bytes
+    :page(_, given, view) => given == options and match view.bars {
+      none => io.printed() == reports.page(both.new_score).bytes
+      some(passage) => any text: Text {
+        reports.excerpt(both.new_score, passage) returns text and io.printed() == text.bytes
+      }
+    }
     :compare(_, given) => given == options and io.printed() == reports.compare(both).bytes
     :export(_, given) => given == options and any exported: Export {
       Export.of(both.new_score) returns exported
@@ -121,12 +132,17 @@ fn run(command: Command) {
     }
   }
 
-  :shift(file, options) | :page(file, options) | :compare(file, options) | :export(file, options) =
-    command
+  :shift(file, options)
+    | :page(file, options, _)
+    | :compare(file, options)
+    | :export(file, options) = command
   both = transpose_file(file, options)
   io.write_stdout(match command {
     :shift(_, _) => "{both.new_score}"
-    :page(_, _) => reports.page(both.new_score)
+    :page(_, _, view) => match view.bars {
+      none => reports.page(both.new_score)
+      some(passage) => reports.excerpt(both.new_score, passage)
+    }
     :compare(_, _) => reports.compare(both)
     :export(_, _) => musicxml.document(Export.of(both.new_score))
   })
@@ -152,6 +168,7 @@ fn main() -> u8 {
     return match failure {
       Mistake(e) => io.report(1, "transposer: line {e.line}: {system.unquoted_line(e.reason)}")
       Refusal(e) => io.report(1, "transposer: {system.unquoted_line(e.text())}")
+      NoSuchBar(e) => io.report(2, "transposer: {system.unquoted_line(e.text())}")
       BadOption(e) => cli.report(cli.invalid("transposer", e.reason))
       io.Error(e) => io.report(2, "transposer: {e}")
       Disagreement(_) =>

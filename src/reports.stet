@@ -1,14 +1,39 @@
 // What the command prints for people to read.
 import ./comparison { Comparison }
 import ./pages { Bar }
+import ./passages { Passage }
 import ./ranges
 import ./scores { Item, Part, Score }
 
-pub fn page(score: Score) -> Text { score.parts.map(part_page).join("\n") }
+pub fn page(score: Score) -> Text {
+  score.parts.map(part => part_page(part, shown_bars(part.items), first_number: 1)).join("\n")
+}
 
-fn part_page(part: Part) -> Text {
+// No part has a passage's first bar. `longest` is the most bars that any of them has.
+pub data NoSuchBar { longest: Int }
+
+pub NoSuchBar is Shown {
+  fn text(self) -> Text {
+    "--bars starts after the end: the longest part has {@longest.with_noun("bar", "bars")}"
+  }
+}
+
+// The page, with just the passage's bars.
+pub fn excerpt(score: Score, passage: Passage) -> Text {
+  var texts = List<Text>(), longest = 0
+  for part in score.parts {
+    bars = shown_bars(part.items)
+    longest = max(longest, bars.size)
+    texts.push(part_page(part, passage.lay_out(bars), first_number: passage.first))
+  }
+
+  if passage.first > longest { fail NoSuchBar { longest } }
+  texts.join("\n")
+}
+
+fn part_page(part: Part, bars: [Bar], first_number: Int) -> Text {
   var text = "{part.title()}\n"
-  for at, bar in shown_bars(part.items) { text.add("  bar {at + 1}: {bar}\n") }
+  for at, bar in bars { text.add("  bar {first_number + at}: {bar}\n") }
   text
 }
 
