@@ -1,5 +1,6 @@
 import ./helpers { NoteName, Step, key_of, note_list, simpler_keys, up }
 import ./legacy { Legacy }
+import ./passages { Passage }
 import ./players { Habit }
 import ./scores { Part }
 import ./transposition { transpose }
@@ -147,6 +148,19 @@ fn expect_right_notes_from_fewest_signs(part: Part) {
   notes =
     part.items.filter_map(item => if item.symbol is :note(note) { "{note.pitch}" } else { none })
   bars = lay_out(part.items)
+  expect_played_from_fewest_signs(bars, notes)
+
+  // A player may be shown a passage, and nothing before it. Three bars can hold a long tie.
+  for at in 0..bars.size {
+    chosen = bars[at..].first_items(3).flat_map(bar => bar.marks)
+    expect_played_from_fewest_signs(
+      Passage { first: at + 1, last: at + 3 }.lay_out(bars),
+      chosen.filter_map(mark => if mark.symbol is :note(note) { "{note.pitch}" } else { none }),
+    )
+  }
+}
+
+fn expect_played_from_fewest_signs(bars: [Bar], notes: [Text]) {
   expect is_played_as(bars, notes)
 
   for number, bar in bars {

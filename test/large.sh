@@ -14,5 +14,8 @@ test "$("$PROGRAM" page in --to Fm | tail -n 1)" = '  bar 2500: [Fm] F4/8 A4/8 D
 test "$("$PROGRAM" compare in --to Fm | tail -n 1)" \
   = 'Accidentals in all parts: 90000 old, 30000 new, 60000 saved'
 
+"$PROGRAM" page in --to Fm --bars 2-9999 > passage
+test "$(grep -c '^  bar ' passage) $(grep -c '^  bar 2: (Fm 4♭) ' passage)" = '29988 12'
+
 "$PROGRAM" export in --to Fm > xml
 test "$(grep -c '^<note>' xml) $(grep -c '<accidental>' xml)" = '120000 30000'
