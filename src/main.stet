@@ -105,9 +105,8 @@ spec fn Command.has_printed(self, options: Options, both: Comparison) -> Bool {
     :shift(_, given) => given == options and io.printed() == "{both.new_score}".bytes
     :page(_, given, view) => given == options and match view.bars {
       none => io.printed() == reports.page(both.new_score).bytes
-      some(passage) => any text: Text {
+      some(passage) =>
         reports.excerpt(both.new_score, passage) returns text and io.printed() == text.bytes
-      }
     }
     :compare(_, given) => given == options and io.printed() == reports.compare(both).bytes
     :export(_, given) => given == options and any exported: Export {

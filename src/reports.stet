@@ -20,6 +20,8 @@ pub NoSuchBar is Shown {
 
 // The page, with just the passage's bars.
 pub fn excerpt(score: Score, passage: Passage) -> Text {
+  claim succeeds == any part in score.parts { passage.first <= shown_bars(part.items).size }
+
   var texts = List<Text>(), longest = 0
   for part in score.parts {
     bars = shown_bars(part.items)
