@@ -60,6 +60,7 @@ pub fn flags(part: Part) -> List<Flag> {
 
   var found = List<Flag>()
   for at, bar in bars {
+    // The flags so far are those of the bars that are done.
     invariant found.map(flag => flag.pitch) == unplayable_marks(pages.marks_in(bars[..at]), range)
 
     for done, mark in bar.marks {
