@@ -44,6 +44,24 @@ standard error, and the exit code stays 0. It's 1 for a mistake in the note list
 export, 2 for a wrong option or a failed read or write, and 3 if the two transpositions ever sound
 different.
 
+## Showing a passage
+
+    out/transposer page examples/tango.notes --to Cm --bars 3-4
+
+This shows just bars 3 and 4 of each part, and `--bars 3` shows one bar. It begins:
+
+    Voice
+      bar 3: (Cm 3♭) E4/8 D4/8 E4/8 ♮B3/8
+      bar 4: C4/2
+
+- Each part opens with the key in force. One that ends sooner shows the bars that it has, or just
+  its name.
+- A note that's tied in from an earlier bar gets an accidental if you'd misread it without one, and
+  that lasts through its bar.
+- The whole file is transposed. `--to` goes by its first key, and the warnings cover all of it.
+- Only `page` takes `--bars`. A first bar that no part has is a wrong option, and you're told how
+  many bars the longest part has.
+
 ## The note list
 
     part Violin    % A comment runs to the end of its line.
@@ -114,9 +132,11 @@ The proofs start from the score that the Python reader returns, and stop where s
   does `--to` a key, which opens the score in that key, and then `--to` the old one.
 - When `shift` succeeds, it has printed that transposition of what it read, for the options that it
   was given, and nothing else. `page`, `compare` and `export` print their views of the same score.
-- In the new version, a note has an accidental just when a player would misread it without one,
-  whether or not they carry a tied-over sign through the bar. Cutting it into bars loses no note,
-  and makes no bar of keys and times alone unless the part has no music.
+- In a whole part's new version, a note has an accidental just when a player would misread it
+  without one, whether or not they carry a tied-over sign through the bar. Cutting it into bars
+  loses no note, and makes no bar of keys and times alone unless the part has no music.
+- A passage that's cut from a part's bars has just the notes, rests and chord symbols of those bars,
+  in order. It's refused just when no part's page has its first bar.
 - A part's list of flags has each note that's outside its range, on the right side, and no other.
 - Each note is within its part's range, or the list of warnings flags it or says that its part has
   no range. A run only succeeds once its warnings have been written to standard error.
@@ -139,6 +159,8 @@ tested.
 - Writing symbols and pages as text, and so the trip there and back through a file.
 - Where a page's bars end, and the bar numbers on pages and flags.
 - Turning the list of warnings into lines, its order, and that it has no needless warning.
+- A passage's opening key, accidentals and barlines, and the length that its refusal gives. Passages
+  are compared with the full page, and played by a model of a sight-reader.
 - The warnings about keys and triple signs.
 - The old version's page, the counts of accidentals, and the rest of what `compare` says.
 - An export's rests, chord symbols, keys and times, and its text as XML, which are compared with a
