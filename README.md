@@ -117,30 +117,32 @@ These are refused, and so is a note list with no music:
 
 ## How sure it is
 
-The proofs start from the score that the Python reader returns, and stop where symbols become text.
+The proofs start from the score that the Python reader returns, and stop before anything is written
+as text. So they cover the notes, accidentals and flags that are worked out. That each of them then
+appears in what you read, in the right part and bar, is only tested.
 
 **Proved:**
 - Every note moves by exactly the interval's semitones, and keeps its length and its tie.
 - Tied notes share one spelling, even across a change to an accepted key.
-- Every note, chord symbol and key is spelled by the interval, except in a section whose key gives
-  way to one that you accepted. There they all move as that key does. A tie goes with the section
-  that it starts in. Everything else comes out just as it would with no key accepted.
+- Every note, chord symbol and key is spelled by the interval. Accepting a simpler key respells the
+  sections in that key, and nothing else. A tie belongs to the section that it starts in.
 - Just the keys with more than six signs have a simpler equivalent. It sounds the same and has six
   or fewer.
 - `--to` a key goes the nearer way, and never by more than six semitones.
-- With no key accepted, going by an interval and back gives the score that you started with. So
-  does `--to` a key, which opens the score in that key, and then `--to` the old one.
-- When `shift` succeeds, it has printed that transposition of what it read, for the options that it
-  was given, and nothing else. `page`, `compare` and `export` print their views of the same score.
-- In a whole part's new version, a note has an accidental just when a player would misread it
-  without one, whether or not they carry a tied-over sign through the bar. Cutting it into bars
-  loses no note, and makes no bar of keys and times alone unless the part has no music.
-- A passage that's cut from a part's bars has just the notes, rests and chord symbols of those bars,
-  in order. It's refused just when no part's page has its first bar.
+- With no key accepted, `--to` a key opens the score in that key. Going there and back, by key or by
+  interval, gives the score that you started with.
+- When `shift` succeeds, it has printed the transposition that you asked for, and nothing else.
+  `page`, `compare` and `export` work from that same transposition.
+- Without `--bars`, a transposed note gets an accidental just when some player would misread it
+  otherwise. That covers players who carry a tied-over sign through the bar, and those who don't.
+- Cutting a part into bars loses no note. Keys and times alone make no bar, unless the part has no
+  music.
+- `--bars` takes from a part just the notes, rests and chord symbols of those bars, in order. You're
+  told that it starts after the end just when no part has the first bar that you asked for.
 - A part's list of flags has each note that's outside its range, on the right side, and no other.
-- Each note is within its part's range, or the list of warnings flags it or says that its part has
-  no range. A run only succeeds once its warnings have been written to standard error.
-- No music is printed from a note list in which two parts' names would be printed alike.
+- Each note is within its part's range, or a warning names that part and pitch, or says that the
+  part has no range. A run only succeeds once its warnings have been written to standard error.
+- No music is printed from a note list in which `page` would print two parts' names alike.
 - An export has the parts that have music, in order. Each bar has just the notes of that bar of the
   page, in order, with the same spellings, lengths, ties and accidentals.
 
@@ -158,7 +160,8 @@ tested.
 - Opening the file, reading the options, and what names such as `m3` and `F#m` mean.
 - Writing symbols and pages as text, and so the trip there and back through a file.
 - Where a page's bars end, and the bar numbers on pages and flags.
-- Turning the list of warnings into lines, its order, and that it has no needless warning.
+- The warnings' wording and order, and that none is needless. Also that a pitch is warned of every
+  time that it's out of range, and not just once in its part.
 - A passage's opening key, accidentals and barlines, and the length that its refusal gives. Passages
   are compared with the full page, and played by a model of a sight-reader.
 - The warnings about keys and triple signs.
@@ -166,4 +169,5 @@ tested.
 - An export's rests, chord symbols, keys and times, and its text as XML, which are compared with a
   plain model's. So are which parts have music, its other refusals, the bar that they name, and
   that it refuses nothing else.
-- That `page` and `compare` leave out times and nothing more.
+- That `page`, with or without `--bars`, and `compare` show every part, and drop only the times from
+  the bars that they show.
