@@ -1,10 +1,7 @@
 # Notes
 
 ## Open questions
-- **How should a passage show a note that's tied in from a bar that isn't shown?** The full page
-  gives it no accidental, but the player can't see the tie's start and would misread it. To keep
-  rule 4, it's written as a fresh note, and the rest of its bar follows from that. So one bar's
-  accidentals can differ from the full page's, and nothing says that the note was held.
+None.
 
 ## Rules that must always hold
 1. Every note sounds at exactly the same pitch as in the old transposition.
@@ -39,11 +36,15 @@
   the sharps and a flat key the flats.
 - If `--up`, `--down`, `--to` or `--bars` is repeated, the last one counts, and the others aren't
   checked.
+- `--to` chooses its way before any key is accepted. So after a tritone to an accepted key, the way
+  back by `--to` can end an octave away.
+- Parts may open in different keys, or change key in different bars, with no warning.
 - Accepting a key that the result doesn't have is only a warning.
 - A triple sharp or flat is written out, since respelling it would break rule 3.
 - An accidental lasts to the next barline or key change, in its own octave.
-- The end of a tie gets no accidental. If it differs from what's in force, the next note on that
-  line in the bar always gets one. A tie that starts before the bars of `--bars` doesn't count.
+- The end of a tie gets no accidental, even in a new key. If it differs from what's in force, the
+  next note on that line in the bar always gets one. A note that's tied into the bars of `--bars` is
+  a fresh note, since the singer starts there.
 - Key signatures and chord symbols don't count as accidentals.
 - Only `export` checks the lengths of bars.
 - A note, a rest or a chord symbol, even `[N.C.]`, is enough to make a bar. An opening or doubled
