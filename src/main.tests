@@ -638,3 +638,12 @@ test "a mistake outside the passage is still reported" with scenarios {
       == CommandResult { exit_code: 1, stderr }
   })
 }
+
+test "a chord chart's repeat sign is refused with its line" with scenarios {
+  input = "part Guitar\nkey Dm\ntime 2/4\n[Dm] | % | [A7] | [Dm] |\n"
+  stderr = "transposer: line 4: % starts a comment and doesn't repeat a bar, so write the bar out\n"
+  with_tool(() => {
+    expect run_command("{each("shift", "page", "compare", "export")} - --to Cm", input: input)
+      == CommandResult { exit_code: 1, stderr }
+  })
+}
