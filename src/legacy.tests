@@ -132,3 +132,32 @@ test "a malformed or misplaced clef is refused" {
     expect Legacy.read_score(text) fails Mistake { line, reason }
   }
 }
+
+table CommentPiece | text: Str | is_space: Bool {
+  barline          | "|"       | false
+  percent          | "%"       | false
+  chord            | "[A7]"    | false
+  space            | " "       | true
+  tab              | "\t"      | true
+  no_break_space   | "\u{a0}"  | true
+}
+
+test "on any line, a comment is refused just when it opens with a barline" (
+  pieces: List<CommentPiece>,
+) {
+  comment = "%" + pieces.map(piece => piece.text).join("")
+  lines = ["", "part A", "range C4 C5 ", "clef alto", "key C", "time 2/4", "", "| [C] | ", "| [F]"]
+  for line_break in ["\n", "\r", "\u{2028}"] {
+    for at in 0..lines.size {
+      var commented = lines.map(line => copy line)
+      commented[at].add(comment)
+      text = commented.join(line_break)
+      if pieces.first_where(piece => not piece.is_space) is some(:barline) {
+        line = at + 1
+        expect Legacy.read_score(text) fails Mistake { line, .. }
+      } else {
+        expect "{Legacy.read_score(text)}" == text
+      }
+    }
+  }
+}
