@@ -21,6 +21,7 @@ None.
 
 ## Other rules
 - Spacing, line breaks, comments and ranges are written back as they were.
+- Between a comment's `%` and a `|`, a tab or a no-break space counts as a space.
 - A part is one voice. A piano or a bandoneon takes a part for each voice.
 - Two parts have the same name if `page` prints them alike. So spacing doesn't count, capitals do,
   and all control characters count as one. The message gives the second part's line. Names that only

@@ -76,6 +76,10 @@ This shows just bars 3 and 4 of each part, and `--bars 3` shows one bar. It begi
 A part has a name that no other part has, an optional range, and a key before its music. A line ends
 with LF, CR, CR LF, or a word processor's break: U+000B, U+000C, U+0085, U+2028 or U+2029.
 
+`%` never means "repeat the bar", so write the bar out. A comment whose opening `%` is followed by
+`|`, with or without spaces between, is refused. **Any other comment passes in silence,** even a `%`
+that ends its line. To comment out bars, write `%% | C4/4 |`.
+
 A note is a pitch and a length, and `~` ties it to the next. C4 is middle C, and pitches run from
 C-1 to G9. **Each note names its own sharps or flats,** whatever the key or the bar. `r` is a rest.
 
