@@ -647,3 +647,33 @@ test "a chord chart's repeat sign is refused with its line" with scenarios {
       == CommandResult { exit_code: 1, stderr }
   })
 }
+
+test "a key that keeps the signature keeps the bar's accidentals" with scenarios {
+  input = "part Voice\nrange A3 E5\nkey Am\ntime 2/4\nG#4/4\nkey C\nG4/4 | F#4/4\nkey Am\n"
+    + "F#4/4~ | F#4/4\nkey Am\nF4/4 | D#4/4\nkey Em\nD4/4 |\n"
+  stdout = """
+    Voice
+      bar 1: (Gm 2♭) ♯F4/4 (Bb 2♭) ♮F4/4
+      bar 2: ♮E4/4 (Gm 2♭) E4/4~
+      bar 3: E4/4 (Gm 2♭) ♭E4/4
+      bar 4: ♯C4/4 (Dm 1♭) C4/4
+
+    """
+  with_tool(() => {
+    expect run_command("page - --to Gm{each("", " --bars 1-4")}", input: input)
+      == CommandResult { stdout }
+  })
+}
+
+test "each side of compare goes by its own signatures, once transposed" with scenarios {
+  input = "part Voice\nkey Am\nBb4/4\nkey C\nBb4/8 A4/8 |\n"
+  old_bar = "(G#m 5♯) ♮A4/4 (B 5♯) A4/8 G4/8"
+  (options, new_bar) = each(
+    ("--to Abm", "(Abm 7♭) ♭♭B4/4 (Cb 7♭) B4/8 A4/8"),
+    ("--to Abm --accept G#m", "(G#m 5♯) ♮A4/4 (Cb 7♭) ♭♭B4/8 A4/8"),
+  )
+  with_tool(() => {
+    expect run_command("compare - {options}", input: input).stdout
+      .contains("bar 1 old: {old_bar}\n    bar 1 new: {new_bar}\n")
+  })
+}

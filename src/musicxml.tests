@@ -8,6 +8,7 @@ import ./main
 const duet_xml: Str = embed "golden/duet.musicxml"
 const viola_xml: Str = embed "golden/viola.musicxml"
 const guitar_xml: Str = embed "golden/guitar.musicxml"
+const voice_xml: Str = embed "golden/voice.musicxml"
 
 fn with_tool(scene: fn()) { scenarios.run(main.main, autostart: false, scene) }
 
@@ -78,6 +79,13 @@ test "bars of chord symbols, and a part with no music" with scenarios {
     """
   with_tool(() => {
     expect run_command("export - --up m3", input: input) == CommandResult { stdout: guitar_xml }
+  })
+}
+
+test "a key that keeps the signature is exported, and so is the natural after it" with scenarios {
+  input = "part Voice\nrange A3 E5\nkey Bm\ntime 2/4\nA#4/4\nkey D\nA4/4 |\n"
+  with_tool(() => {
+    expect run_command("export - --to Am", input: input) == CommandResult { stdout: voice_xml }
   })
 }
 
