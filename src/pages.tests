@@ -99,13 +99,13 @@ test "a part with no music has its keys in one bar" {
   expect lay_out([]).is_empty()
 }
 
-// Plays from the printed text alone, and names each note that it plays.
+// Plays from the printed signatures, ties and accidentals alone, and names each note that it plays.
 fn sight_read(bars: [Text], habit: Habit) -> List<Text> {
   var played = List<Text>(), signature = Map<Text, Text>(), held: Text? = none
   for bar in bars {
     var in_bar = Map<Text, Text>()
     for word in bar.words() {
-      if word.ends_with(")") {
+      if word.ends_with(")") and read_signature(word) != signature {
         signature = read_signature(word)
         in_bar.clear()
       }
@@ -204,4 +204,19 @@ test "the same holds where a tie runs into an accepted key, or out of one" (
   score = transpose(original, up("M3"), simpler_keys())
   expect "{score}".contains("key Ab\n") and "{score}".contains("key G#m\n")
   for part in score.parts { expect_right_notes_from_fewest_signs(part) }
+}
+
+// With just one line of the staff and two signatures, keys and notes meet in every order.
+table Figure | text: Str {
+  natural    | "F4/4"
+  sharp      | "F#4/4"
+  tied_over  | "F#4/4~ | F#4/4"
+  in_c       | "key C"
+  in_a_minor | "key Am"
+  in_g       | "key G"
+}
+
+test "the same holds whichever keys stand between the notes of a bar" (figures: List<Figure>) {
+  music = figures.map(figure => figure.text).join("\n")
+  expect_right_notes_from_fewest_signs(Legacy.read_score("part A\nkey C\n{music}").parts[0])
 }

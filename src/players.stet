@@ -32,8 +32,8 @@ pub spec fn is_held(items: [Item], at: Int) -> Bool {
 pub spec fn sharps_assumed(items: [Item], marks: [Mark], at: Int, line: Int, habit: Habit) -> Int {
   if at <= 0 or at > items.size or at > marks.size { return 0 }
   symbol = items[at - 1].symbol
-  if symbol is :barline | :key(_) {
-    return signature_on(key_before(items, at)?.signs() else 0, line)
+  if symbol is :barline or signs_shown(items, at) != signs_shown(items, at - 1) {
+    return signature_on(signs_shown(items, at), line)
   }
 
   if symbol is :note(note) and note.pitch.line() == line {
@@ -43,6 +43,9 @@ pub spec fn sharps_assumed(items: [Item], marks: [Mark], at: Int, line: Int, hab
 
   sharps_assumed(items, marks, at - 1, line, habit)
 }
+
+// A staff shows only a key's signature, so a player can't see a change from Am to C.
+pub spec fn signs_shown(items: [Item], at: Int) -> Int { key_before(items, at)?.signs() else 0 }
 
 // A key's seven notes are neighbors on the line of fifths, as F C G D A E B are with no signs.
 pub spec fn signature_on(signs: Int, line: Int) -> Int {
