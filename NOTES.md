@@ -7,7 +7,7 @@ None.
 1. Every note sounds at exactly the same pitch as in the old transposition.
 2. Tied notes always share one spelling.
 3. Transposing up and back restores my spelling, unless I have accepted a simpler equivalent key.
-4. A player who follows the key signature, the ties and the bar's accidentals plays the right notes.
+4. A player who reads only the printed signatures, ties and accidentals plays the right notes.
    No accidental is printed that every such player could do without.
 5. Every note outside an instrument's range is flagged, and no other.
 6. When a run succeeds, each note is within its part's range, or is flagged, or is in a part that
@@ -42,7 +42,8 @@ None.
 - Parts may open in different keys, or change key in different bars, with no warning.
 - Accepting a key that the result doesn't have is only a warning.
 - A triple sharp or flat is written out, since respelling it would break rule 3.
-- An accidental lasts to the next barline or key change, in its own octave.
+- An accidental lasts to the next barline or change of signature, in its own octave. A key whose
+  signature, once transposed, is the one in force changes no note's sign.
 - The end of a tie gets no accidental, even in a new key. If it differs from what's in force, the
   next note on that line in the bar always gets one. A note that's tied into the bars of `--bars` is
   a fresh note, since the singer starts there.

@@ -2,7 +2,7 @@
 import ./keys { Tonality }
 import ./pitches { Spelling }
 import ./players
-import ./scores { Item, Note, Symbol, key_before }
+import ./scores { Item, Note, Symbol }
 import ./ties
 
 // `is_in_tie` says that the last note before this symbol is tied to the next.
@@ -31,6 +31,12 @@ fn Staff.place(edit self, note: Note) -> Bool {
 
   @overrides[position] = if is_held { :in_doubt } else { :sharps(spelling.sharps) }
   not is_held
+}
+
+// A key with the same signature shows nothing on a staff, so it leaves the bar's accidentals alone.
+fn Staff.change_key(edit self, key: Tonality) {
+  if key.signature() != @key.signature() { @overrides.clear() }
+  @key = key
 }
 
 // The staff knows what every player assumes on this line, or else that they disagree.
@@ -71,7 +77,7 @@ pub fn mark_accidentals(items: [Item]) -> List<Mark> {
   var marks = List<Mark>(), staff = Staff {}
   for at, item in items {
     invariant marks.size == at and every done in 0..at { marks[done].symbol == items[done].symbol }
-    invariant staff.key.signs() == (key_before(items, at)?.signs() else 0)
+    invariant staff.key.signs() == players.signs_shown(items, at)
     invariant staff.is_in_tie == players.is_held(items, at)
     invariant every done, mark in marks { mark.is_in_tie == players.is_held(items, done) }
     invariant if ties.share_spelling(items) {
@@ -96,7 +102,7 @@ pub fn mark_accidentals(items: [Item]) -> List<Mark> {
     var has_accidental = false
     match item.symbol {
       :note(note) => has_accidental = staff.place(note)
-      :key(key) => staff = Staff { key, is_in_tie: staff.is_in_tie }
+      :key(key) => staff.change_key(key)
       :barline => staff.overrides.clear()
       :chord(_) | :no_chord | :rest(_) | :time(_) => {}
     }
