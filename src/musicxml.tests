@@ -89,6 +89,16 @@ test "a key that keeps the signature is exported, and so is the natural after it
   })
 }
 
+test "a key that's left out of the export doesn't cost a note its sign" with scenarios {
+  (note, sign) = each(("G4", "natural"), ("G#4", "sharp"))
+  input = "part Voice\nkey Am\ntime 2/4\nG#4/4.\nkey Em\nkey C\n{note}/8 |\n"
+  with_tool(() => {
+    expect run_command("export - --up P1", input: input).stdout
+      .contains("<type>eighth</type><accidental>{sign}</accidental>")
+    expect compare_with_model(input, "--up P1") == 0
+  })
+}
+
 test "a refused export exits with 1, says why and writes nothing" with scenarios {
   (options, input, message) = each(
     (
