@@ -41,8 +41,8 @@ fn Staff.change_key(edit self, key: Tonality) {
 
 // The staff knows what every player assumes on this line, or else that they disagree.
 spec fn Staff.follows_players(self, items: [Item], marks: [Mark], line: Int) -> Bool {
-  kept = players.sharps_assumed(items, marks, marks.size, line, :keeps_tied_sign)
-  forgotten = players.sharps_assumed(items, marks, marks.size, line, :forgets_tied_sign)
+  kept = players.sharps_assumed(items, marks, marks.size, line, :page, :keeps_tied_sign)
+  forgotten = players.sharps_assumed(items, marks, marks.size, line, :page, :forgets_tied_sign)
   match @overrides.get(line) {
     none => kept == forgotten and kept == players.signature_on(@key.signs(), line)
     some(:sharps(sharps)) => kept == forgotten and kept == sharps
@@ -77,7 +77,7 @@ pub fn mark_accidentals(items: [Item]) -> List<Mark> {
   var marks = List<Mark>(), staff = Staff {}
   for at, item in items {
     invariant marks.size == at and every done in 0..at { marks[done].symbol == items[done].symbol }
-    invariant staff.key.signs() == players.signs_shown(items, at)
+    invariant staff.key.signs() == players.signs_shown(items, at, :page)
     invariant staff.is_in_tie == players.is_held(items, at)
     invariant every done, mark in marks { mark.is_in_tie == players.is_held(items, done) }
     invariant if ties.share_spelling(items) {
@@ -87,7 +87,7 @@ pub fn mark_accidentals(items: [Item]) -> List<Mark> {
     invariant if ties.share_spelling(items) and ties.note_before(items, at) is some(last) {
       line = last.pitch.line()
       if staff.overrides.get(line) is some(:in_doubt) {
-        players.sharps_assumed(items, marks, at, line, :keeps_tied_sign)
+        players.sharps_assumed(items, marks, at, line, :page, :keeps_tied_sign)
           == last.pitch.spelling.sharps
       }
     }

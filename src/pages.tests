@@ -174,8 +174,19 @@ fn expect_played_from_fewest_signs(bars: [Bar], notes: [Text]) {
 }
 
 fn is_played_as(bars: [Bar], notes: [Text]) -> Bool {
-  printed = bars.map(bar => "{bar}")
-  Habit.all.all(habit => sight_read(printed, habit) == notes)
+  editions = [bars.map(bar => "{bar}"), bars.map(bar => "{as_exported(bar)}")]
+  editions.all(printed => Habit.all.all(habit => sight_read(printed, habit) == notes))
+}
+
+// Of several keys in a row, an export has only the last.
+fn as_exported(bar: Bar) -> Bar {
+  var marks = List<Mark>()
+  for mark in bar.marks {
+    if mark.symbol is :key(_) and marks.last()?.symbol is some(:key(_)) { _ = marks.pop() }
+    marks.push(mark)
+  }
+
+  Bar { marks }
 }
 
 test "players who read the page play the notes of the list, and need every accidental" (

@@ -1,11 +1,14 @@
 // How a player reads a part's accidentals. The page's claims are stated in these terms.
 import ./pages { Mark }
 import ./pitches { Letter }
-import ./scores { Item, key_before }
+import ./scores { Item }
 import ./ties
 
 // Players differ on whether a sharp or flat that's tied into a bar lasts through it.
 pub type Habit = keeps_tied_sign | forgets_tied_sign
+
+// The page has every key, but of several in a row, the export has only the last.
+pub type Edition = page | export
 
 // Each symbol has its mark. A note has an accidental if some player would misread it without one,
 // and nothing else has one.
@@ -17,11 +20,15 @@ pub spec fn has_just_the_needed_signs(items: [Item], marks: [Mark]) -> Bool {
 
 // The end of a tie isn't read at all, since the player just holds the note.
 pub spec fn needs_sign(items: [Item], marks: [Mark], at: Int) -> Bool {
+  not is_held(items, at)
+    and (is_misread_bare(items, marks, at, :page) or is_misread_bare(items, marks, at, :export))
+}
+
+spec fn is_misread_bare(items: [Item], marks: [Mark], at: Int, edition: Edition) -> Bool {
   some(:note(note)) = items.get(at)?.symbol else return false
   (line, sharps) = (note.pitch.line(), note.pitch.spelling.sharps)
-  not is_held(items, at)
-    and (sharps_assumed(items, marks, at, line, :keeps_tied_sign) != sharps
-      or sharps_assumed(items, marks, at, line, :forgets_tied_sign) != sharps)
+  sharps_assumed(items, marks, at, line, edition, :keeps_tied_sign) != sharps
+    or sharps_assumed(items, marks, at, line, edition, :forgets_tied_sign) != sharps
 }
 
 pub spec fn is_held(items: [Item], at: Int) -> Bool {
@@ -29,11 +36,11 @@ pub spec fn is_held(items: [Item], at: Int) -> Bool {
 }
 
 // The sharps that a player who has read `at` marks would give a bare note on this line or space.
-pub spec fn sharps_assumed(items: [Item], marks: [Mark], at: Int, line: Int, habit: Habit) -> Int {
+pub spec fn sharps_assumed(items: [Item], marks: [Mark], at: Int, line: Int, edition: Edition, habit: Habit) -> Int {
   if at <= 0 or at > items.size or at > marks.size { return 0 }
-  symbol = items[at - 1].symbol
-  if symbol is :barline or signs_shown(items, at) != signs_shown(items, at - 1) {
-    return signature_on(signs_shown(items, at), line)
+  (symbol, signs) = (items[at - 1].symbol, signs_shown(items, at, edition))
+  if symbol is :barline or signs != signs_shown(items, at - 1, edition) {
+    return signature_on(signs, line)
   }
 
   if symbol is :note(note) and note.pitch.line() == line {
@@ -41,11 +48,16 @@ pub spec fn sharps_assumed(items: [Item], marks: [Mark], at: Int, line: Int, hab
     if marks[at - 1].has_accidental or is_kept { return note.pitch.spelling.sharps }
   }
 
-  sharps_assumed(items, marks, at - 1, line, habit)
+  sharps_assumed(items, marks, at - 1, line, edition, habit)
 }
 
 // A staff shows only a key's signature, so a player can't see a change from Am to C.
-pub spec fn signs_shown(items: [Item], at: Int) -> Int { key_before(items, at)?.signs() else 0 }
+pub spec fn signs_shown(items: [Item], at: Int, edition: Edition) -> Int {
+  if at <= 0 or at > items.size { return 0 }
+  is_printed = edition is :page or at == items.size or items[at].symbol is not :key(_)
+  if items[at - 1].symbol is :key(key) and is_printed { return key.signs() }
+  signs_shown(items, at - 1, edition)
+}
 
 // A key's seven notes are neighbors on the line of fifths, as F C G D A E B are with no signs.
 pub spec fn signature_on(signs: Int, line: Int) -> Int {
