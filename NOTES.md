@@ -1,7 +1,10 @@
 # Notes
 
 ## Open questions
-None.
+- **What if keys in a row, in mid-bar, come back to the signature in force?** In Am, take `G#4/4`,
+  `key Em`, `key C`, `G4/4`. On the page, Em ends the sharp. But only C is exported, so that player
+  would play G# again. To keep rules 4 and 9, a note gets a sign in both if either needs it, and the
+  page is `♯G4/4 (Em 1♯) (C) ♮G4/4`. Would you rather have such keys refused?
 
 ## Rules that must always hold
 1. Every note sounds at exactly the same pitch as in the old transposition.

@@ -1,7 +1,7 @@
 // A part as its player sees it: in bars, with only the accidentals that are needed.
 import ./keys { Tonality }
 import ./pitches { Spelling }
-import ./players
+import ./players { Edition }
 import ./scores { Item, Note, Symbol }
 import ./ties
 
@@ -33,20 +33,42 @@ fn Staff.place(edit self, note: Note) -> Bool {
   not is_held
 }
 
-// A key with the same signature shows nothing on a staff, so it leaves the bar's accidentals alone.
-fn Staff.change_key(edit self, key: Tonality) {
-  if key.signature() != @key.signature() { @overrides.clear() }
-  @key = key
+// Returns true if the symbol needs an accidental.
+fn Staff.read(edit self, symbol: Symbol) -> Bool {
+  match symbol {
+    :note(note) => return @place(note)
+    :key(key) => {
+      // A staff shows nothing for a key with the same signature.
+      if key.signature() != @key.signature() { @overrides.clear() }
+      @key = key
+    }
+    :barline => @overrides.clear()
+    :chord(_) | :no_chord | :rest(_) | :time(_) => {}
+  }
+
+  false
+}
+
+// The staff has in mind what this edition's players do, once they've read these marks.
+spec fn Staff.follows_players(self, items: [Item], marks: [Mark], edition: Edition) -> Bool {
+  @key.signs() == players.signs_shown(items, marks.size, edition)
+    and @is_in_tie == players.is_held(items, marks.size)
+    and if ties.share_spelling(items) {
+      every line: Int { @knows_line(items, marks, line, edition) }
+    }
 }
 
 // The staff knows what every player assumes on this line, or else that they disagree.
-spec fn Staff.follows_players(self, items: [Item], marks: [Mark], line: Int) -> Bool {
-  kept = players.sharps_assumed(items, marks, marks.size, line, :page, :keeps_tied_sign)
-  forgotten = players.sharps_assumed(items, marks, marks.size, line, :page, :forgets_tied_sign)
+spec fn Staff.knows_line(self, items: [Item], marks: [Mark], line: Int, edition: Edition) -> Bool {
+  kept = players.sharps_assumed(items, marks, marks.size, line, edition, :keeps_tied_sign)
+  forgotten = players.sharps_assumed(items, marks, marks.size, line, edition, :forgets_tied_sign)
   match @overrides.get(line) {
     none => kept == forgotten and kept == players.signature_on(@key.signs(), line)
     some(:sharps(sharps)) => kept == forgotten and kept == sharps
     some(:in_doubt) => kept != forgotten
+      and if ties.note_before(items, marks.size) is some(last) and last.pitch.line() == line {
+        kept == last.pitch.spelling.sharps
+      }
   }
 }
 
@@ -74,43 +96,32 @@ pub fn mark_accidentals(items: [Item]) -> List<Mark> {
   claim every at, mark in result { mark.is_in_tie == players.is_held(items, at) }
   claim if ties.share_spelling(items) { players.has_just_the_needed_signs(items, result) }
 
-  var marks = List<Mark>(), staff = Staff {}
+  // The page and the export have the same accidentals, so a note gets one if either needs it.
+  var marks = List<Mark>(), page = Staff {}, export = Staff {}
   for at, item in items {
     invariant marks.size == at and every done in 0..at { marks[done].symbol == items[done].symbol }
-    invariant staff.key.signs() == players.signs_shown(items, at, :page)
-    invariant staff.is_in_tie == players.is_held(items, at)
     invariant every done, mark in marks { mark.is_in_tie == players.is_held(items, done) }
-    invariant if ties.share_spelling(items) {
-      every line: Int { staff.follows_players(items, marks, line) }
-    }
-
-    invariant if ties.share_spelling(items) and ties.note_before(items, at) is some(last) {
-      line = last.pitch.line()
-      if staff.overrides.get(line) is some(:in_doubt) {
-        players.sharps_assumed(items, marks, at, line, :page, :keeps_tied_sign)
-          == last.pitch.spelling.sharps
-      }
-    }
-
+    invariant page.follows_players(items, marks, :page)
+    invariant export.follows_players(items, marks, :export)
     invariant if ties.share_spelling(items) {
       every done in 0..at {
         marks[done].has_accidental == players.needs_sign(items, marks, done)
       }
     }
 
-    is_in_tie = staff.is_in_tie
-    var has_accidental = false
-    match item.symbol {
-      :note(note) => has_accidental = staff.place(note)
-      :key(key) => staff.change_key(key)
-      :barline => staff.overrides.clear()
-      :chord(_) | :no_chord | :rest(_) | :time(_) => {}
-    }
-
+    is_in_tie = page.is_in_tie
+    is_needed_on_page = page.read(item.symbol)
+    is_needed_in_export = not is_replaced_key(items, at) and export.read(item.symbol)
+    has_accidental = is_needed_on_page or is_needed_in_export
     marks.push(Mark { symbol: item.symbol, has_accidental, is_in_tie })
   }
 
   marks
+}
+
+// Of several keys in a row, only the last is exported.
+fn is_replaced_key(items: [Item], at: Int) -> Bool {
+  items[at].symbol is :key(_) and items.get(at + 1)?.symbol is some(:key(_))
 }
 
 fn into_bars(take marks: List<Mark>) -> List<Bar> {

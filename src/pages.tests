@@ -24,6 +24,12 @@ test "a key change cancels the bar's accidentals" {
   expect page("C", "C#4/4\nkey G\nC#4/4 F#4/4") == "(C) ♯C4/4 (G 1♯) ♯C4/4 F4/4"
 }
 
+test "keys in a row that come back to the signature leave a sign on each line that had one" {
+  expect page("C", "C#4/4 D#4/4\nkey G\nkey Am\nC4/4 D#4/4 C4/4 E4/4")
+    == "(C) ♯C4/4 ♯D4/4 (G 1♯) (Am) ♮C4/4 ♯D4/4 C4/4 E4/4"
+  expect page("C", "C#4/4\nkey G\n[G]\nkey Am\nC4/4") == "(C) ♯C4/4 (G 1♯) [G] (Am) C4/4"
+}
+
 test "a tie carries its accidental over the barline, and the next note says which it is" {
   expect page("C", "F#4/2~ | F#4/4 F#4/4 F#4/4") == "(C) ♯F4/2~ | F4/4 ♯F4/4 F4/4"
   expect page("C", "F#4/2~ | F#4/4 F4/4") == "(C) ♯F4/2~ | F4/4 ♮F4/4"

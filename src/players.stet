@@ -36,7 +36,14 @@ pub spec fn is_held(items: [Item], at: Int) -> Bool {
 }
 
 // The sharps that a player who has read `at` marks would give a bare note on this line or space.
-pub spec fn sharps_assumed(items: [Item], marks: [Mark], at: Int, line: Int, edition: Edition, habit: Habit) -> Int {
+pub spec fn sharps_assumed(
+  items: [Item],
+  marks: [Mark],
+  at: Int,
+  line: Int,
+  edition: Edition,
+  habit: Habit,
+) -> Int {
   if at <= 0 or at > items.size or at > marks.size { return 0 }
   (symbol, signs) = (items[at - 1].symbol, signs_shown(items, at, edition))
   if symbol is :barline or signs != signs_shown(items, at - 1, edition) {
