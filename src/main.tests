@@ -677,3 +677,34 @@ test "each side of compare goes by its own signatures, once transposed" with sce
       .contains("bar 1 old: {old_bar}\n    bar 1 new: {new_bar}\n")
   })
 }
+
+test "page warns of a missed barline, even outside the passage" with scenarios {
+  input = "part Voice\nrange A3 E5\nkey C\ntime 2/4\nC4/2 D4/2 | E4/2 |\n"
+    + "part Violin\nrange G3 E7\nkey C\ntime 2/4\nC4/2 | D4/2 | E4/2 |\n"
+  with_tool(() => {
+    expect run_command("page - --up M2 --bars 2", input: input) == CommandResult {
+      stdout: "Voice\n  bar 2: (D 2♯) F4/2\n\nViolin\n  bar 2: (D 2♯) E4/2\n",
+      stderr: "transposer: Voice, bar 1: it's 1/2 longer than its time, 2/4\n",
+    }
+  })
+}
+
+test "page passes over the bars that it can't count, and stops at a part's first miscount"
+    with scenarios {
+  input = "part Violin\nrange G3 E7\nkey Dm\ntime 2/4\nA4/8 | D4/5 | [A7] |\n"
+    + "time 3/4\nF4/4 E4/4 D4/8 | D4/1 | D4/4 |\n"
+  stdout = """
+    Violin
+      bar 1: (Cm 3♭) G4/8
+      bar 2: C4/5
+      bar 3: [G7]
+      bar 4: E4/4 D4/4 C4/8
+      bar 5: C4/1
+      bar 6: C4/4
+
+    """
+  stderr = "transposer: Violin, bar 4: it's 1/8 shorter than its time, 3/4\n"
+  with_tool(() => {
+    expect run_command("page - --to Cm", input: input) == CommandResult { stdout, stderr }
+  })
+}
