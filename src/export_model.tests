@@ -63,10 +63,14 @@ fn note_type(word: Str) -> Str? {
 
 fn duration(word: Str) -> Int { [768, 1152, 1344][word.count(".")] / number(length(word)) }
 
-fn ModelPart.time_of(self, at: Int) -> Int? {
+fn ModelPart.written_time(self, at: Int) -> Text? {
   words = @bars[..at + 1].flat_map(bar => bar)
-  time = try words.last_where(word => word.starts_with("time="))
-  number(time[5..].cut('/').0) * duration(time)
+  (try words.last_where(word => word.starts_with("time=")))[5..]
+}
+
+fn ModelPart.time_of(self, at: Int) -> Int? {
+  time = try @written_time(at)
+  number(time.cut('/').0) * duration(time)
 }
 
 fn ModelPart.length_of(self, at: Int) -> Int? {
@@ -101,6 +105,26 @@ pub fn refusal(shifted: Str) -> Text? {
   for part in parts {
     for at in 0..max(part.bars.size, first.bars.size) {
       if is_refused(part, at, first) { return "{part.name}, bar {at + 1}: " }
+    }
+  }
+
+  none
+}
+
+// The warnings that `page` gives in the export's words.
+pub fn miscount_warnings(shifted: Str) -> Text {
+  read_parts(shifted).filter_map(first_miscount).join("")
+}
+
+fn first_miscount(part: ModelPart) -> Text? {
+  for at, bar in part.bars {
+    if bar.any(word => takes_time(word) and note_type(word) is none) { continue }
+    (some(written), some(time), some(actual)) =
+      (part.written_time(at), part.time_of(at), part.length_of(at)) else continue
+    if actual > time or (actual < time and 0 < at < part.bars.size - 1) {
+      (gap, way) = if actual > time { (actual - time, "longer") } else { (time - actual, "shorter") }
+      share = "{gap / gap.gcd(768)}/{768 / gap.gcd(768)}"
+      return "transposer: {part.name}, bar {at + 1}: it's {share} {way} than its time, {written}\n"
     }
   }
 
