@@ -21,6 +21,7 @@
 9. The export has just the notes that `shift` gives, in order, with the same spellings, lengths and
    ties, and just the accidentals that `page` shows.
 10. With `--bars`, I see just the notes, rests and chord symbols of those bars, in order.
+11. `page` warns of a part's bar lengths just when a bar that it can count is miscounted.
 
 ## Other rules
 - Spacing, line breaks, comments and ranges are written back as they were.
@@ -51,7 +52,8 @@
   next note on that line in the bar always gets one. A note that's tied into the bars of `--bars` is
   a fresh note, since the singer starts there.
 - Key signatures and chord symbols don't count as accidentals.
-- Only `export` checks the lengths of bars.
+- `page` counts a bar that `export` would refuse for another reason, such as a late chord symbol.
+  A bar that it passes over still counts as the part's first or last.
 - A note, a rest or a chord symbol, even `[N.C.]`, is enough to make a bar. An opening or doubled
   barline is not. Nor are keys that no music follows, which are shown at the end of the last bar. A
   part with no music at all shows its keys as bar 1.

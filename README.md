@@ -44,6 +44,14 @@ standard error, and the exit code stays 0. It's 1 for a mistake in the note list
 export, 2 for a wrong option or a failed read or write, and 3 if the two transpositions ever sound
 different.
 
+`page` also counts bars. Ahead of the other warnings, it names each part's first bar that's too
+long, or too short and neither first nor last:
+
+    transposer: Voice, bar 1: it's 1/2 longer than its time, 2/4
+
+It passes over a bar that has no time, only chord symbols, or a length that can't be exported, and
+it doesn't compare the parts with each other. `shift` and `compare` don't count bars.
+
 ## Showing a passage
 
     out/transposer page examples/tango.notes --to Cm --bars 3-4
@@ -88,8 +96,8 @@ refused. `[N.C.]`, spelled just so, means no chord, and no transposition changes
 
 A `time` line stands before the part's music or after a barline, and lasts until the next. Its top
 is 1 to 32, and its bottom 1, 2, 4, 8, 16 or 32. `clef treble`, `clef alto` or `clef bass` may stand
-once, anywhere in a part, and the default is treble. Only `export` uses these two lines. `shift`
-writes them back as they were.
+once, anywhere in a part, and the default is treble. `export` uses both lines, and `page` counts
+bars by the time. `shift` writes them back as they were.
 
 ## Exporting
 

@@ -122,7 +122,12 @@ fn first_miscount(part: ModelPart) -> Text? {
     (some(written), some(time), some(actual)) =
       (part.written_time(at), part.time_of(at), part.length_of(at)) else continue
     if actual > time or (actual < time and 0 < at < part.bars.size - 1) {
-      (gap, way) = if actual > time { (actual - time, "longer") } else { (time - actual, "shorter") }
+      (gap, way) = if actual > time {
+        (actual - time, "longer")
+      } else {
+        (time - actual, "shorter")
+      }
+
       share = "{gap / gap.gcd(768)}/{768 / gap.gcd(768)}"
       return "transposer: {part.name}, bar {at + 1}: it's {share} {way} than its time, {written}\n"
     }

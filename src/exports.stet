@@ -1,6 +1,7 @@
 // A score whose bars have been counted, so that its parts can be played together.
 import ./lengths
 import ./measures { Flaw, Measure, Signatures, keep_their_lengths, notes_of_events, notes_of_marks }
+import ./miscounts { Miscount }
 import ./pages { Bar }
 import ./scores { Clef, Part, Score }
 
@@ -29,8 +30,7 @@ spec fn keeps_time(all: [Measure]) -> Bool {
 }
 
 spec fn fits_time(measure: Measure, may_be_short: Bool) -> Bool {
-  (played, written) = (measure.span() * measure.time.beat_type, 768 * measure.time.beats)
-  played == written or (may_be_short and played < written)
+  miscounts.fits_time(measure.span(), measure.time, may_be_short)
 }
 
 spec fn are_equally_long(one: [Measure], other: [Measure]) -> Bool {
@@ -129,9 +129,8 @@ fn export_part(part: Part, first_part: read ExportedPart?) -> ExportedPart {
 fn check_time(measure: Measure, may_be_short: Bool) {
   claim succeeds == fits_time(measure, may_be_short)
 
-  excess = measure.duration() - lengths.full_bar(measure.time)
-  if excess > 0 or (excess < 0 and not may_be_short) {
-    fail Flaw { reason: "it's {difference(excess)} than its time, {measure.time}" }
+  if Miscount.of(measure.duration(), measure.time, may_be_short) is some(miscount) {
+    fail Flaw { reason: "{miscount}" }
   }
 }
 
@@ -141,10 +140,6 @@ fn check_against(first: ExportedPart, at: Int, measure: Measure) {
   other = first.measures.get(at) else fail Flaw { reason: "{first.title} has no such bar" }
   excess = measure.duration() - other.duration()
   if excess != 0 {
-    fail Flaw { reason: "it's {difference(excess)} than in {first.title}" }
+    fail Flaw { reason: "it's {lengths.difference(excess)} than in {first.title}" }
   }
-}
-
-fn difference(excess: Int) -> Text {
-  "{lengths.fraction(excess.abs())} {if excess > 0 { "longer" } else { "shorter" }}"
 }

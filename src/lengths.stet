@@ -45,3 +45,7 @@ pub fn fraction(duration: Int) -> Text {
   common = duration.gcd(whole_note)
   "{duration / common}/{whole_note / common}"
 }
+
+pub fn difference(excess: Int) -> Text {
+  "{fraction(excess.abs())} {if excess > 0 { "longer" } else { "shorter" }}"
+}

@@ -116,8 +116,9 @@ spec fn Command.has_printed(self, options: Options, both: Comparison) -> Bool {
   }
 }
 
-fn warning_lines(score: Score, accepted: [Tonality]) -> Text {
-  warnings.about(score, accepted).map(warning => "transposer: {warning}\n").join("")
+fn Command.warning_lines(self, score: Score, accepted: [Tonality]) -> Text {
+  counts_bars = self is :page(_, _, _)
+  warnings.about(score, accepted, counts_bars).map(warning => "transposer: {warning}\n").join("")
 }
 
 fn run(command: Command) {
@@ -127,7 +128,7 @@ fn run(command: Command) {
 
   claim if succeeds {
     any transpose_file(_, options) returned both {
-      Stderr.write(warning_lines(both.new_score, options.accepted).bytes) returned :done
+      Stderr.write(command.warning_lines(both.new_score, options.accepted).bytes) returned :done
     }
   }
 
@@ -147,7 +148,7 @@ fn run(command: Command) {
   })
 
   // The run mustn't succeed if a warning is lost, and io.print_error wouldn't tell us.
-  if Stderr.write(warning_lines(both.new_score, options.accepted)) is :failed(reason) {
+  if Stderr.write(command.warning_lines(both.new_score, options.accepted)) is :failed(reason) {
     fail io.Error { path: "standard error", reason }
   }
 }

@@ -1,6 +1,7 @@
 // These tests run the real main, and the real Python, on a simulated machine.
 import sim
 import server/scenarios { CommandResult, run_command }
+import ./export_model
 import ./helpers { NoteName, Step, note_list }
 import ./legacy { Legacy }
 
@@ -458,15 +459,18 @@ test "a time inside a bar is refused with its line" with scenarios {
 
 fn uncommented(text: Str) -> Text { text.replace("%time", "time").replace("%clef", "clef") }
 
-test "shift, page and compare treat times and clefs as they do comments" (steps: List<Step>)
-    with scenarios {
+test "shift, page and compare treat times and clefs as comments, but for page's count" (
+  steps: List<Step>,
+) with scenarios {
   with_comments = "part Tacet\n%time 6/8\npart Flute\n%time 2/2\n%clef alto\nkey Dm\n"
     + note_list(steps).replace("|\n", "|\n%time  3/4 % waltz\n")
   command = sim.one_of(["shift", "page", "compare"])
   with_tool(() => {
     plain = run_command("{command} - --to F#m", input: with_comments)
-    expect run_command("{command} - --to F#m", input: uncommented(with_comments))
-      == CommandResult { stdout: uncommented(plain.stdout), stderr: plain.stderr }
+    input = uncommented(with_comments)
+    miscounts = if command == "page" { export_model.miscount_warnings(input) } else { "" }
+    expect run_command("{command} - --to F#m", input: input)
+      == CommandResult { stdout: uncommented(plain.stdout), stderr: miscounts + plain.stderr }
   })
 }
 

@@ -1,10 +1,12 @@
 // What the arranger should look at before handing out a transposed score.
 import ./keys { Tonality }
+import ./miscounts
+import ./pages
 import ./pitches { Pitch, Spelling }
 import ./ranges
 import ./scores { Part, Score, Symbol }
 
-pub fn about(score: Score, accepted: [Tonality]) -> List<Text> {
+pub fn about(score: Score, accepted: [Tonality], counts_bars: Bool = false) -> List<Text> {
   // Silence about a note means that it can be played.
   claim every part in score.parts {
     every item in part.items {
@@ -12,7 +14,14 @@ pub fn about(score: Score, accepted: [Tonality]) -> List<Text> {
     }
   }
 
-  about_spelling(score, accepted) + about_ranges(score) + about_missing_ranges(score)
+  claim every part in score.parts {
+    if counts_bars and miscounts.first_in(pages.lay_out(part.items)) is some(bar) {
+      result.has("{part.title()}, {bar}")
+    }
+  }
+
+  miscounted = if counts_bars { score.parts.filter_map(about_bar_lengths) } else { [] }
+  miscounted + about_spelling(score, accepted) + about_ranges(score) + about_missing_ranges(score)
 }
 
 spec fn is_playable_or_mentioned(pitch: Pitch, part: Part, warnings: [Text]) -> Bool {
@@ -23,6 +32,13 @@ spec fn is_playable_or_mentioned(pitch: Pitch, part: Part, warnings: [Text]) -> 
     or any flag in ranges.flags(part) {
       flag.pitch == pitch and warnings.has("{part.title()}, {flag}")
     }
+}
+
+fn about_bar_lengths(part: Part) -> Text? {
+  spec bars = pages.lay_out(part.items)
+  claim (result is not none) == any at in 0..bars.size { miscounts.is_miscounted(bars, at) }
+
+  "{part.title()}, {try miscounts.first_in(pages.lay_out(part.items))}"
 }
 
 fn about_ranges(score: Score) -> List<Text> {
