@@ -712,3 +712,22 @@ test "page passes over the bars that it can't count, and stops at a part's first
     expect run_command("page - --to Cm", input: input) == CommandResult { stdout, stderr }
   })
 }
+
+test "a chord symbol with a misplaced sign is refused with its line" with scenarios {
+  word = each("[Bmb]", "[Fm#]", "[Fm#/A]")
+  input = "part Guitar\nkey A\n[A] | [E7b9] |\n{word} |\n"
+  stderr = "transposer: line 4: '{word}' isn't a note, a rest, a chord symbol or a barline\n"
+  with_tool(() => {
+    expect run_command("shift - --up m2", input: input) == CommandResult { exit_code: 1, stderr }
+  })
+}
+
+test "other comments, and signs beside a digit, are still read" with scenarios {
+  input = "part Guitar\nkey Dm\n%% | [Gm] | [A7] |\n[Dm] | [Dm] | % was: [Dm] | % |\n"
+    + "[Em7(5b)] [A7b9/C#] | [Bmb7] [A7(#9)] | %\n"
+  stdout = "part Guitar\nkey Cm\n%% | [Gm] | [A7] |\n[Cm] | [Cm] | % was: [Dm] | % |\n"
+    + "[Dm7(5b)] [G7b9/B] | [Amb7] [G7(#9)] | %\n"
+  with_tool(() => {
+    expect run_command("shift - --to Cm", input: input) == CommandResult { stdout }
+  })
+}
