@@ -161,3 +161,28 @@ test "on any line, a comment is refused just when it opens with a barline" (
     }
   }
 }
+
+// Stepping along the signs, one way or the other, leads from this place to a digit.
+fn reaches_digit(quality: Str, at: Int) -> Bool {
+  [copy quality.bytes[at..], quality.bytes[..at].reversed()].any(way => {
+    way.first_where(byte => byte is not 'b' | '#') is some('0'..='9')
+  })
+}
+
+test "a quality is read just when each of its signs belongs to a number" {
+  pieces = ["", "b", "#", "7", "sus", "(", ")", "/9"]
+  (start, bass) = (each("m", "7", "°"), each("", "/Ab"))
+  for first in pieces {
+    for second in pieces {
+      for third in pieces {
+        quality = "{start}{first}{second}{third}"
+        text = "part A\nkey C\n[F#{quality}{bass}]"
+        if every at, byte in quality.bytes { byte is not 'b' | '#' or reaches_digit(quality, at) } {
+          expect "{Legacy.read_score(text)}" == text
+        } else {
+          expect Legacy.read_score(text) fails Mistake { line: 3, .. }
+        }
+      }
+    }
+  }
+}
