@@ -59,6 +59,7 @@
   part with no music at all shows its keys as bar 1.
 - A transposition that would take a note below C-1 or above G9 is refused, as the old one is.
 - A chord symbol with an unknown quality is refused, so that `[Do7]` isn't read as a chord on D.
+- A run of signs in a quality may mix `b` and `#`, so `[C7b#]` is read and `[Cmb#]` is refused.
 - A time is one word with no leading zeros, so `time 2 / 4` and `time 02/4` are refused.
 - A `time` line between a bar's last note and its barline is refused, though a key may stand there.
 - A key just before a barline is shown by `page` in the bar that's ending. It's exported in the next

@@ -94,6 +94,10 @@ C-1 to G9. **Each note names its own sharps or flats,** whatever the key or the 
 Chord symbols go in brackets. Write `[C°7]` and `[Cm(maj7)]`, since `[Co7]` and `[Cm/maj7]` are
 refused. `[N.C.]`, spelled just so, means no chord, and no transposition changes it.
 
+In a chord's quality, a run of `b` or `#` needs a digit just before or after it, as in `[A7b9]` and
+`[Em7(5b)]`. So `[Bmb]` and `[Fm#]` are refused. **But `[Bmb7]` is read, as a chord on B,** even if
+you meant `[Bbm7]`.
+
 A `time` line stands before the part's music or after a barline, and lasts until the next. Its top
 is 1 to 32, and its bottom 1, 2, 4, 8, 16 or 32. `clef treble`, `clef alto` or `clef bass` may stand
 once, anywhere in a part, and the default is treble. `export` uses both lines, and `page` counts

@@ -36,6 +36,8 @@ LENGTH = r"[1-9][0-9]*\.*"
 TIME = r"([1-9]|[12][0-9]|3[0-2])/(1|2|4|8|16|32)"
 # Only known words may follow a root. Otherwise Do7 or Fam would pass for a chord on D or F major.
 QUALITY = r"(?:maj|min|dim|aug|sus|add|alt|/9|[-+mM0-9#b(),°øΔ])*"
+# Signs in a quality belong to a number. Otherwise Bmb, a slip for Bbm, would pass for a chord on B.
+STRAY_SIGNS = r"(?<![0-9#b])[#b]+(?![0-9#b])"
 
 
 class NoteListError(Exception):
@@ -162,7 +164,8 @@ class Reader:
             return Note(self.parse_pitch(match[1], match[2]), match[3], match[4] == "~")
         if match := re.fullmatch(rf"r/({LENGTH})", word):
             return Rest(match[1])
-        if match := re.fullmatch(rf"\[({SPELLING})({QUALITY})(?:/({SPELLING}))?\]", word):
+        match = re.fullmatch(rf"\[({SPELLING})({QUALITY})(?:/({SPELLING}))?\]", word)
+        if match and not re.search(STRAY_SIGNS, match[2]):
             return Chord(parse_spelling(match[1]), match[2], match[3] and parse_spelling(match[3]))
         raise self.error(f"'{word}' isn't a note, a rest, a chord symbol or a barline")
 
