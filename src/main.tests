@@ -731,3 +731,20 @@ test "other comments, and signs beside a digit, are still read" with scenarios {
     expect run_command("shift - --to Cm", input: input) == CommandResult { stdout }
   })
 }
+
+test "music on the part's line is only a name, so every command warns of the part" with scenarios {
+  voice = "part Voice\nrange A3 E5\nkey C\ntime 2/4\nC4/2 |\n"
+  bass = "part Bass key C C3/2 |\n"
+  stderr = "transposer: Bass key C C3/2 | has no music\n"
+  with_tool(() => {
+    expect run_command("shift - --up M2", input: voice + bass) == CommandResult {
+      stdout: "part Voice\nrange A3 E5\nkey D\ntime 2/4\nD4/2 |\n" + bass,
+      stderr,
+    }
+
+    for command in ["page -", "page - --bars 1", "compare -", "export -"] {
+      outcome = run_command("{command} --up M2", input: voice + bass)
+      expect outcome.exit_code == 0 and outcome.stderr == stderr
+    }
+  })
+}
