@@ -14,6 +14,12 @@ pub fn about(score: Score, accepted: [Tonality], counts_bars: Bool = false) -> L
     }
   }
 
+  // Silence about a part means that there was music in it to transpose.
+  claim every part in score.parts {
+    result.has("{part.title()} has no music")
+      or any item in part.items { item.symbol is :note(_) | :rest(_) | :chord(_) | :no_chord }
+  }
+
   claim every part in score.parts {
     if counts_bars and miscounts.first_in(pages.lay_out(part.items)) is some(bar) {
       result.has("{part.title()}, {bar}")
