@@ -30,8 +30,9 @@
 - Two parts have the same name if `page` prints them alike. So spacing doesn't count, capitals do,
   and all control characters count as one. The message gives the second part's line. Names that only
   look alike, such as `Bandoneón` with ó as one character and as two, are two names.
-- All that follows `part` on its line is the name, even if it looks like a range.
-- Each part that has a note and no range gets one warning. These come last, in the parts' order.
+- All that follows `part` on its line is the name, even if it looks like a range or music.
+- Each part that has a note and no range gets one warning, and so does each that has no note, rest
+  or chord symbol. `[N.C.]` counts as one. These warnings come last, in the parts' order.
 - If the warnings can't be written, the exit code is 2, though the music has been printed.
 - A tie between two spellings, as in `G#4/2~ | Ab4/2`, is refused, with the line to mend.
 - Notes and ranges are both at written pitch. A range includes its ends, and goes by sound.

@@ -39,10 +39,10 @@ Read those bars as you would a staff: that A4 is flat by the key signature. Bars
 by the same rules in its own keys, except that D#, G# and A# major get the signatures of Eb, Ab
 and Bb.
 
-Notes out of range, parts with notes but no range, simpler keys and triple signs are pointed out on
-standard error, and the exit code stays 0. It's 1 for a mistake in the note list or a refused
-export, 2 for a wrong option or a failed read or write, and 3 if the two transpositions ever sound
-different.
+Notes out of range, parts with notes but no range, parts with no music, simpler keys and triple
+signs are pointed out on standard error, and the exit code stays 0. It's 1 for a mistake in the note
+list or a refused export, 2 for a wrong option or a failed read or write, and 3 if the two
+transpositions ever sound different.
 
 `page` also counts bars. Ahead of the other warnings, it names each part's first bar that's too
 long, or too short and neither first nor last:

@@ -48,7 +48,7 @@ pub Refusal is Shown {
   }
 }
 
-fn has_music(part: Part) -> Bool { part.items.any(item => pages.is_music(item.symbol)) }
+pub fn has_music(part: Part) -> Bool { part.items.any(item => pages.is_music(item.symbol)) }
 
 // Each measure has just its bar's notes, with their spellings, lengths, ties and accidentals.
 spec fn copies_notes(all: [Measure], bars: [Bar]) -> Bool {

@@ -348,7 +348,7 @@ test "a range on the part's line is only a name, so the part gets a warning" wit
   })
 }
 
-test "each part with notes and no range is warned of once, after the other warnings"
+test "each part with no music, or with notes and no range, is warned of once, after the rest"
     with scenarios {
   input = """
     part Viola
@@ -358,6 +358,17 @@ test "each part with notes and no range is warned of once, after the other warni
     key C
     [C] r/1 |
     part Tacet
+    part Flute
+    range C4 C7
+    key C
+    time 2/4
+    | |
+    part Resting
+    key C
+    r/1
+    part Muted
+    key C
+    [N.C.]
     part Bass\u{1b}
     key C
     r/2 C2/2 |
@@ -373,6 +384,8 @@ test "each part with notes and no range is warned of once, after the other warni
       "transposer: G# has 8 sharps, and Ab has 4 flats. To use it, add --accept Ab",
       "transposer: Voice, bar 1: G#5 is above the range A3 to E5",
       "transposer: Viola has no range, so its notes aren't checked",
+      "transposer: Tacet has no music",
+      "transposer: Flute has no music",
       "transposer: Bass\u{fffd} has no range, so its notes aren't checked",
     ]
   })
@@ -407,7 +420,11 @@ test "two parts are refused just when page would print their names alike" with s
     if first.printed == second.printed {
       expect outcome == CommandResult { exit_code: 1, stderr }
     } else {
-      expect outcome == CommandResult { stdout: "{first.printed}\n\nBass\n\n{second.printed}\n" }
+      names = [first.printed, "Bass", second.printed]
+      expect outcome == CommandResult {
+        stdout: "{first.printed}\n\nBass\n\n{second.printed}\n",
+        stderr: names.map(name => "transposer: {name} has no music\n").join(""),
+      }
     }
   })
 }

@@ -77,8 +77,10 @@ test "bars of chord symbols, and a part with no music" with scenarios {
     [Dm] [Gm7/Bb] | [Bbmaj7] [C#°7] r/4 [N.C.] r/2. | [Dm(maj7)] |
 
     """
+  stderr = "transposer: Flute has no music\n"
   with_tool(() => {
-    expect run_command("export - --up m3", input: input) == CommandResult { stdout: guitar_xml }
+    expect run_command("export - --up m3", input: input)
+      == CommandResult { stdout: guitar_xml, stderr }
   })
 }
 

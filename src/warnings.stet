@@ -1,4 +1,5 @@
 // What the arranger should look at before handing out a transposed score.
+import ./exports { has_music }
 import ./keys { Tonality }
 import ./miscounts
 import ./pages
@@ -27,7 +28,7 @@ pub fn about(score: Score, accepted: [Tonality], counts_bars: Bool = false) -> L
   }
 
   miscounted = if counts_bars { score.parts.filter_map(about_bar_lengths) } else { [] }
-  miscounted + about_spelling(score, accepted) + about_ranges(score) + about_missing_ranges(score)
+  miscounted + about_spelling(score, accepted) + about_ranges(score) + about_omissions(score)
 }
 
 spec fn is_playable_or_mentioned(pitch: Pitch, part: Part, warnings: [Text]) -> Bool {
@@ -55,8 +56,9 @@ fn about_ranges(score: Score) -> List<Text> {
   score.parts.flat_map(part => ranges.flags(part).map(flag => "{part.title()}, {flag}"))
 }
 
-fn about_missing_ranges(score: Score) -> List<Text> {
+fn about_omissions(score: Score) -> List<Text> {
   score.parts.filter_map(part => {
+    if not has_music(part) { return "{part.title()} has no music" }
     if part.range is not none or not part.items.any(item => item.symbol is :note(_)) { return none }
     "{part.title()} has no range, so its notes aren't checked"
   })
