@@ -113,7 +113,7 @@ and accidentals. Every such part needs a `time` line.
 - The lengths are 1, 2, 4, 8, 16, 32 and 64, with up to two dots, and the triplets 3, 6, 12, 24 and
   48, with none. Three `/12` fill a quarter.
 - A short first bar is a pickup. The last bar may be short too.
-- Keys and times are written just before the next music, and left out if none follows.
+- The last key and time are written just before the next music, and left out if none follows.
 - The chord symbols before a note or rest share its length evenly. A bar of chord symbols alone gets
   a whole-bar rest, so in a pickup write the rest yourself, as in `[A7] r/8`.
 
@@ -151,6 +151,8 @@ appears in what you read, in the right part and bar, is only tested.
   `page`, `compare` and `export` work from that same transposition.
 - Without `--bars`, a transposed note gets an accidental just when some player would misread it
   otherwise. That covers players who carry a tied-over sign through the bar, and those who don't.
+  They see only a key's signature, so a change from Am to C doesn't end the bar's accidentals. They
+  may read the page, or the export, which has only the last of several keys in a row.
 - Cutting a part into bars loses no note. Keys and times alone make no bar, unless the part has no
   music.
 - `--bars` takes from a part just the notes, rests and chord symbols of those bars, in order. You're
@@ -158,6 +160,9 @@ appears in what you read, in the right part and bar, is only tested.
 - A part's list of flags has each note that's outside its range, on the right side, and no other.
 - Each note is within its part's range, or a warning names that part and pitch, or says that the
   part has no range. A run only succeeds once its warnings have been written to standard error.
+- Each part has a note, a rest or a chord symbol, or a warning says that it has no music.
+- Counting a part's bars gives a warning just when one that can be counted is too long, or too short
+  and neither first nor last. The warning is about the earliest.
 - No music is printed from a note list in which `page` would print two parts' names alike.
 - An export has the parts that have music, in order. Each bar has just the notes of that bar of the
   page, in order, with the same spellings, lengths, ties and accidentals.
@@ -171,7 +176,7 @@ first and last can be shorter. Which time is in force, and how long each length 
 tested.
 
 **Only tested:**
-- The Python, and that a correct note list isn't refused.
+- The Python, with its refusals of `% |` and `[Bmb]`, and that a correct note list isn't refused.
 - That the kind of line break changes nothing, and the line numbers in messages.
 - Opening the file, reading the options, and what names such as `m3` and `F#m` mean.
 - Writing symbols and pages as text, and so the trip there and back through a file.
@@ -181,6 +186,8 @@ tested.
 - A passage's opening key, accidentals and barlines, and the length that its refusal gives. Passages
   are compared with the full page, and played by a model of a sight-reader.
 - The warnings about keys and triple signs.
+- That `page` is the command that warns of bar lengths, which bars it can count, the time and length
+  that it finds for each, and the difference that it reports.
 - The old version's page, the counts of accidentals, and the rest of what `compare` says.
 - An export's rests, chord symbols, keys and times, and its text as XML, which are compared with a
   plain model's. So are which parts have music, its other refusals, the bar that they name, and

@@ -17,5 +17,9 @@ test "$("$PROGRAM" compare in --to Fm | tail -n 1)" \
 "$PROGRAM" page in --to Fm --bars 2-9999 > passage
 test "$(grep -c '^  bar ' passage) $(grep -c '^  bar 2: (Fm 4♭) ' passage)" = '29988 12'
 
+# Only the very last bar is miscounted, so every bar has to be counted.
+sed '$s/|/r\/8 |/' in | "$PROGRAM" page - --to Fm --bars 1 > passage 2> warnings
+test "$(cat warnings)" = "transposer: Violin 12, bar 2500: it's 1/8 longer than its time, 2/4"
+
 "$PROGRAM" export in --to Fm > xml
 test "$(grep -c '^<note>' xml) $(grep -c '<accidental>' xml)" = '120000 30000'
