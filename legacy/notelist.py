@@ -29,7 +29,7 @@ MIDI_NUMBERS = range(128)
 LINE_BREAKS = r"\n\r\v\f\x85\u2028\u2029"
 LINE = rf"([^%{LINE_BREAKS}]*)([^{LINE_BREAKS}]*)(?:\r\n|[{LINE_BREAKS}]|\Z)"
 # In a chord chart, % means "repeat the bar". As a comment, it would hide the bars after it.
-REPEAT_SIGN = r"%\s*\|"
+REPEAT_SIGN = re.compile(r"%\s*\|")
 SPELLING = r"[A-G](?:#+|b+)?(?![#b])"
 PITCH = rf"({SPELLING})(0|-?[1-9][0-9]?)"
 LENGTH = r"[1-9][0-9]*\.*"
@@ -80,8 +80,9 @@ class Reader:
             words = list(re.compile(r"\S+").finditer(self.text, *line.span(1)))
             if words:
                 self.read_line(words)
-            if re.match(REPEAT_SIGN, line[2]):
-                raise self.error("% starts a comment and doesn't repeat a bar, so write the bar out")
+            if REPEAT_SIGN.match(line[2]):
+                message = "% starts a comment and doesn't repeat a bar, so write the bar out"
+                raise self.error(message)
         self.refuse_open_tie()
         if not self.parts:
             raise NoteListError(1, "there are no parts")
