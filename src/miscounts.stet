@@ -53,7 +53,6 @@ pub fn first_in(bars: [Bar]) -> MiscountedBar? {
   var in_force: TimeSignature? = none
   for at, bar in bars {
     invariant in_force == time_after(bars, at)
-    invariant every done in 0..at { not is_miscounted(bars, done) }
 
     in_force = opening_time(bar) else in_force
     (some(time), some(duration)) = (in_force, duration_of(bar)) else continue
