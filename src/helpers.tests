@@ -1,7 +1,10 @@
 // Lets tests write values by their musical names.
 import ./intervals { Interval }
 import ./keys { Tonality }
+import ./legacy { Legacy }
+import ./pages { Bar }
 import ./pitches { Letter, Pitch, Spelling }
+import ./scores { Part }
 
 pub fn up(name: Str) -> Interval { Interval.parse(name) else panic("not an interval") }
 pub fn down(name: Str) -> Interval { up(name).reversed() }
@@ -20,6 +23,13 @@ pub fn pitch_of(name: Str) -> Pitch {
   octave = name[1..].trim_chars(ascii_set("#b")).to_int() else panic("not an octave")
   Pitch { spelling: Spelling { letter, sharps: name.count("#") - name.count("b") }, octave }
 }
+
+// Reads this music as a score's only part.
+pub fn part_of(music: Str, key: Str = "C") -> Part {
+  Legacy.read_score("part A\nkey {key}\n{music}").parts[0]
+}
+
+pub fn bars_of(music: Str, key: Str = "C") -> List<Bar> { pages.lay_out(part_of(music, key).items) }
 
 // Together these make every interval up to a tenth, and many that have no name.
 pub type Letters = Int where -9 <= it <= 9

@@ -4,26 +4,7 @@ import server/scenarios { CommandResult, run_command }
 import ./export_model
 import ./helpers { NoteName, Step, note_list }
 import ./legacy { Legacy }
-
-const duet = """
-  part Violin
-  range G3 E7
-  key Dm
-  A3/4 F4/4~ | F4/8 F4/8 C#4/4 |
-  key D
-  F#4/2 |
-  part Bass
-  key Dm
-  [Dm] D2/2 | [A7/C#] C#2/4 r/4 |
-
-  """
-
-// The last warning about the duet, whose bass has no range.
-const bass_warning = "transposer: Bass has no range, so its notes aren't checked\n"
-
-fn with_tool(scene: fn()) {
-  scenarios.run(main, autostart: false, files: [("duet", duet)], scene)
-}
+import ./tool { bass_warning, duet, with_tool }
 
 test "shift writes every part in the new key, and back again" with scenarios {
   stdout = """

@@ -1,10 +1,8 @@
-import ./legacy { Legacy }
+import ./helpers { bars_of }
 
 fn measures_of(music: Str) -> List<Measure> {
   var signatures = Signatures {}, measures = List<Measure>()
-  for bar in pages.lay_out(Legacy.read_score("part A\nkey C\n{music}").parts[0].items) {
-    measures.push(Measure.of(bar, edit signatures))
-  }
+  for bar in bars_of(music) { measures.push(Measure.of(bar, edit signatures)) }
 
   measures
 }

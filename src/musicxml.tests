@@ -3,14 +3,12 @@ import sim
 import server/scenarios { CommandResult, run_command }
 import ./export_model
 import ./helpers { NoteName }
-import ./main
+import ./tool { with_tool }
 
 const duet_xml: Str = embed "golden/duet.musicxml"
 const viola_xml: Str = embed "golden/viola.musicxml"
 const guitar_xml: Str = embed "golden/guitar.musicxml"
 const voice_xml: Str = embed "golden/voice.musicxml"
-
-fn with_tool(scene: fn()) { scenarios.run(main.main, autostart: false, scene) }
 
 test "two parts with a pickup, and the warnings that shift gives" with scenarios {
   input = """

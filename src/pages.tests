@@ -1,14 +1,11 @@
-import ./helpers { NoteName, Step, key_of, note_list, simpler_keys, up }
+import ./helpers { NoteName, Step, bars_of, key_of, note_list, part_of, simpler_keys, up }
 import ./legacy { Legacy }
 import ./passages { Passage }
 import ./players { Habit }
 import ./scores { Part }
 import ./transposition { transpose }
 
-fn page(key: Str, music: Str) -> Text {
-  score = Legacy.read_score("part A\nkey {key}\n{music}")
-  lay_out(score.parts[0].items).map(bar => "{bar}").join(" | ")
-}
+fn page(key: Str, music: Str) -> Text { bars_of(music, key).map(bar => "{bar}").join(" | ") }
 
 test "an accidental lasts through its bar, in its own octave" {
   expect page("C", "F#4/4 F#4/4 F#5/4 F4/4 | F5/4 F#4/4")
@@ -44,8 +41,8 @@ test "a tie into an accepted key stays on its line, and the next note there says
 }
 
 test "a tie covers all that follows its first note, up to its last" {
-  score = Legacy.read_score("part A\nkey C\nC4/2~ | [G7] | C4/4~ C4/8 C4/8")
-  expect lay_out(score.parts[0].items).map(bar => bar.marks.map(mark => mark.is_in_tie))
+  bars = bars_of("C4/2~ | [G7] | C4/4~ C4/8 C4/8")
+  expect bars.map(bar => bar.marks.map(mark => mark.is_in_tie))
     == [[false, false], [true], [true, true, false]]
 }
 
@@ -235,5 +232,5 @@ table Figure | text: Str {
 
 test "the same holds whichever keys stand between the notes of a bar" (figures: List<Figure>) {
   music = figures.map(figure => figure.text).join("\n")
-  expect_right_notes_from_fewest_signs(Legacy.read_score("part A\nkey C\n{music}").parts[0])
+  expect_right_notes_from_fewest_signs(part_of(music))
 }

@@ -1,4 +1,4 @@
-import ./legacy { Legacy }
+import ./helpers { bars_of }
 
 test "a passage is one bar, or two in order" {
   expect Passage.read("5-8") == Passage { first: 5, last: 8 }
@@ -41,8 +41,7 @@ test "a bar's number may be of any size" {
 
 fn shown(wanted: Str, music: Str) -> Text {
   passage = Passage.read(wanted) else panic("not a passage")
-  bars = pages.lay_out(Legacy.read_score("part A\nkey C\n{music}").parts[0].items)
-  passage.lay_out(bars).map(bar => "{bar}").join(" | ")
+  passage.lay_out(bars_of(music)).map(bar => "{bar}").join(" | ")
 }
 
 test "a passage has those of its bars that the part has" {

@@ -1,11 +1,10 @@
 import sim
 import server/scenarios { run_command }
-import ./helpers { MiddleOctave, NoteName, Step, note_list }
-import ./legacy { Legacy }
-import ./main
+import ./helpers { MiddleOctave, NoteName, Step, note_list, part_of }
+import ./tool { with_tool }
 
 fn flagged(range: Str, music: Str) -> List<Text> {
-  flags(Legacy.read_score("part A\n{range}\nkey C\n{music}").parts[0]).map(flag => "{flag}")
+  flags(part_of("{range}\n{music}")).map(flag => "{flag}")
 }
 
 test "both ends are in range, however they're spelled" {
@@ -70,7 +69,7 @@ test "each command flags just the notes that each part can't play" (
 ) with scenarios {
   input = viola.written("Viola") + "\n" + cello.written("Cello")
   options = sim.one_of(["--up P1", "--up m3", "--down A2", "--to G#m", "--up A4 --accept Bb"])
-  scenarios.run(main.main, autostart: false, () => {
+  with_tool(() => {
     parts = model_flags(run_command("shift - {options}", input: input).stdout)
     expect parts.size >= 2
 

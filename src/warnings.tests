@@ -3,7 +3,7 @@ import ./export_model
 import ./helpers { Letters, Semitones, Step, key_of, note_list }
 import ./intervals { Interval }
 import ./legacy { Legacy }
-import ./main
+import ./tool { with_tool }
 import ./transposition { transpose }
 
 test "a key is offered once for all parts" {
@@ -70,7 +70,7 @@ test "page alone warns of each part's first miscounted bar, ahead of the other w
   cello: DrawnPart,
 ) with scenarios {
   input = viola.written("Viola") + cello.written("Cello")
-  scenarios.run(main.main, autostart: false, () => {
+  with_tool(() => {
     shifted = run_command("shift - --up m2", input: input)
     expect not shifted.stderr.contains("its time")
     expect run_command("compare - --up m2", input: input).stderr == shifted.stderr
