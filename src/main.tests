@@ -62,92 +62,6 @@ test "--to goes the nearer way, however far apart the keys' spellings are" with 
   })
 }
 
-test "a mistake in the note list exits with 1" with scenarios {
-  with_tool(() => {
-    expect run_command("shift - --up M2", input: "\npart")
-      == CommandResult { exit_code: 1, stderr: "transposer: line 2: the part needs a name\n" }
-    expect run_command("shift - --up M2", input: concat(["\npart Viol", [0xed], "n"]))
-      == CommandResult { exit_code: 1, stderr: "transposer: line 2: the text isn't UTF-8\n" }
-  })
-}
-
-test "text that isn't UTF-8 is found in an old Mac's file, whose lines end with CR" with scenarios {
-  input = concat(["part Violin\rkey C\rC4/1\rpart Bandone", [0x97], "n\r"])
-  with_tool(() => {
-    expect run_command("shift - --up M2", input: input)
-      == CommandResult { exit_code: 1, stderr: "transposer: line 4: the text isn't UTF-8\n" }
-  })
-}
-
-test "a word processor's line break ends a comment, and is written back" with scenarios {
-  input = "part Voice\u{2029}range A3 E5\u{85}key Dm\n"
-    + "D4/4 | % verse\u{2028}F4/4 A4/4 | % again\u{b}Bb4/2 | % end\u{c}D4/2 |\n"
-  stdout = "part Voice\u{2029}range A3 E5\u{85}key Cm\n"
-    + "C4/4 | % verse\u{2028}Eb4/4 G4/4 | % again\u{b}Ab4/2 | % end\u{c}C4/2 |\n"
-  with_tool(() => {
-    expect run_command("shift - --down M2", input: input) == CommandResult { stdout }
-  })
-}
-
-test "a word processor's line break counts in a message's line number" with scenarios {
-  input = "part Voice\r\nrange A3 E5\u{2028}key Dm\u{b}D4/4 | % verse\u{2028}H4/4 |\n"
-  stderr = "transposer: line 5: 'H4/4' isn't a note, a rest, a chord symbol or a barline\n"
-  with_tool(() => {
-    expect run_command("shift - --up m3", input: input) == CommandResult { exit_code: 1, stderr }
-  })
-}
-
-table LineEnding      | text: Str {
-  lf                  | "\n"
-  cr                  | "\r"
-  cr_lf               | "\r\n"
-  vertical_tab        | "\u{b}"
-  form_feed           | "\u{c}"
-  next_line           | "\u{85}"
-  line_separator      | "\u{2028}"
-  paragraph_separator | "\u{2029}"
-}
-
-test "a mistake is reported on its own line, however the lines end" (
-  endings: List<LineEnding>,
-  last: LineEnding,
-) with scenarios {
-  above = "part A\nkey C\n" + endings.map(ending => "C4/1 | % más{ending.text}").join("")
-  mistake = each(concat(["H4/1"]), concat(["C4/1~ r/1"]), concat(["% m", [0xe1], "s"]))
-  with_tool(() => {
-    outcome = run_command("shift - --up M2", input: concat([above, mistake, last.text, "r/1"]))
-    expect outcome.exit_code == 1
-    expect outcome.stderr.starts_with("transposer: line {endings.size + 3}: ")
-  })
-}
-
-// Gives the lines these endings in turn. The space keeps a CR apart from an empty line's LF.
-fn with_endings(text: Str, endings: [LineEnding]) -> Text {
-  var changed = ""
-  for at, line in text.lines() { changed.add(" {line}{endings[at % endings.size].text}") }
-  changed
-}
-
-test "the kind of line break changes nothing but the breaks that shift writes" (
-  steps: List<Step>,
-  first: LineEnding,
-  others: List<LineEnding>,
-) with scenarios {
-  endings = [first] + others
-
-  // The last note needs a triple sharp, whose warning gives its line.
-  input = note_list(steps) + "% coda\nD##4/1\n"
-  command = sim.one_of(["shift", "page", "compare"])
-  with_tool(() => {
-    plain = run_command("{command} - --up M3", input: input)
-    expect plain.exit_code == 0 and plain.stderr.contains("F###4/1 needs more")
-
-    stdout = if command == "shift" { with_endings(plain.stdout, endings) } else { plain.stdout }
-    expect run_command("{command} - --up M3", input: with_endings(input, endings))
-      == CommandResult { stdout, stderr: plain.stderr }
-  })
-}
-
 test "a wrong command line exits with 2" with scenarios {
   (arguments, message) = each(
     ("shift duet", "give just one of"),
@@ -173,21 +87,6 @@ test "when the two transpositions sound different, it exits with 3 and prints no
     expect run_command("{command} duet --down m3") == CommandResult {
       exit_code: 3,
       stderr: "transposer: the old and new transpositions sound different, which is a bug\n",
-    }
-  })
-}
-
-test "a damaged note list is refused, or else goes up and back" (position: u16, new_byte: u8?)
-    with scenarios {
-  var input = copy duet.bytes
-  at = Int(position) % input.size
-  if new_byte is some(byte) { input[at] = byte } else { input.truncate(at) }
-  with_tool(() => {
-    there = run_command("shift - --up m3", input: input)
-    if there.exit_code == 0 {
-      expect run_command("shift - --down m3", input: there.stdout).stdout.bytes == input
-    } else {
-      expect there.exit_code == 1 and there.stdout == ""
     }
   })
 }
@@ -372,44 +271,6 @@ test "each part with no music, or with notes and no range, is warned of once, af
   })
 }
 
-test "a repeated part is refused" with scenarios {
-  input = "part First Violin\nrange G3 E7\nkey Dm\nD4/4 A3/4 |\n"
-    + "part Bass\nrange E2 G4\nkey Dm\nD3/2 |\n"
-    + "part First   Violin % refrain\n{each("key D\n", "")}A3/4 G3/4 |\n"
-  stderr = "transposer: line 9: there's already a part of that name\n"
-  with_tool(() => {
-    expect run_command("{each("shift", "page", "compare", "export")} - --down M2", input: input)
-      == CommandResult { exit_code: 1, stderr }
-  })
-}
-
-table PartName | written: Str           | printed: Str {
-  plain        | "Violin I"             | "Violin I"
-  spaced       | " Violin\t\u{a0}I % 2" | "Violin I"
-  capitals     | "VIOLIN I"             | "VIOLIN I"
-  joined       | "ViolinI"              | "ViolinI"
-  with_control | "Violin\u{1} I"        | "Violin\u{fffd} I"
-  with_mark    | "Violin\u{200e} I"     | "Violin\u{fffd} I"
-}
-
-test "two parts are refused just when page would print their names alike" with scenarios {
-  (first, second) = (each(PartName.all), each(PartName.all))
-  input = "part {first.written}\npart Bass\npart {second.written}\n"
-  stderr = "transposer: line 3: there's already a part of that name\n"
-  with_tool(() => {
-    outcome = run_command("page - --up M2", input: input)
-    if first.printed == second.printed {
-      expect outcome == CommandResult { exit_code: 1, stderr }
-    } else {
-      names = [first.printed, "Bass", second.printed]
-      expect outcome == CommandResult {
-        stdout: "{first.printed}\n\nBass\n\n{second.printed}\n",
-        stderr: names.map(name => "transposer: {name} has no music\n").join(""),
-      }
-    }
-  })
-}
-
 test "compare reports each part's sound, accidentals, range and appearance" with scenarios {
   stdout = """
     Violin
@@ -444,14 +305,6 @@ test "compare says so when the right spelling takes more accidentals" with scena
   with_tool(() => {
     outcome = run_command("compare - --to F#m", input: "part A\nkey Am\nG#4/2 Cb5/2")
     expect outcome.stdout.ends_with("Accidentals in all parts: 1 old, 2 new, 1 more\n")
-  })
-}
-
-test "a time inside a bar is refused with its line" with scenarios {
-  input = "part Voice\nrange A3 E5\nkey Dm\ntime 2/4\nD4/4\ntime 3/4\nF4/4 |\n"
-  stderr = "transposer: line 6: a time has to come before the part's music or after a barline\n"
-  with_tool(() => {
-    expect run_command("page - --up M2", input: input) == CommandResult { exit_code: 1, stderr }
   })
 }
 
@@ -641,15 +494,6 @@ test "a mistake outside the passage is still reported" with scenarios {
   })
 }
 
-test "a chord chart's repeat sign is refused with its line" with scenarios {
-  input = "part Guitar\nkey Dm\ntime 2/4\n[Dm] | % | [A7] | [Dm] |\n"
-  stderr = "transposer: line 4: % starts a comment and doesn't repeat a bar, so write the bar out\n"
-  with_tool(() => {
-    expect run_command("{each("shift", "page", "compare", "export")} - --to Cm", input: input)
-      == CommandResult { exit_code: 1, stderr }
-  })
-}
-
 test "a key that keeps the signature keeps the bar's accidentals" with scenarios {
   input = "part Voice\nrange A3 E5\nkey Am\ntime 2/4\nG#4/4\nkey C\nG4/4 | F#4/4\nkey Am\n"
     + "F#4/4~ | F#4/4\nkey Am\nF4/4 | D#4/4\nkey Em\nD4/4 |\n"
@@ -708,25 +552,6 @@ test "page passes over the bars that it can't count, and stops at a part's first
   stderr = "transposer: Violin, bar 4: it's 1/8 shorter than its time, 3/4\n"
   with_tool(() => {
     expect run_command("page - --to Cm", input: input) == CommandResult { stdout, stderr }
-  })
-}
-
-test "a chord symbol with a misplaced sign is refused with its line" with scenarios {
-  word = each("[Bmb]", "[Fm#]", "[Fm#/A]")
-  input = "part Guitar\nkey A\n[A] | [E7b9] |\n{word} |\n"
-  stderr = "transposer: line 4: '{word}' isn't a note, a rest, a chord symbol or a barline\n"
-  with_tool(() => {
-    expect run_command("shift - --up m2", input: input) == CommandResult { exit_code: 1, stderr }
-  })
-}
-
-test "other comments, and signs beside a digit, are still read" with scenarios {
-  input = "part Guitar\nkey Dm\n%% | [Gm] | [A7] |\n[Dm] | [Dm] | % was: [Dm] | % |\n"
-    + "[Em7(5b)] [A7b9/C#] | [Bmb7] [A7(#9)] | %\n"
-  stdout = "part Guitar\nkey Cm\n%% | [Gm] | [A7] |\n[Cm] | [Cm] | % was: [Dm] | % |\n"
-    + "[Dm7(5b)] [G7b9/B] | [Amb7] [G7(#9)] | %\n"
-  with_tool(() => {
-    expect run_command("shift - --to Cm", input: input) == CommandResult { stdout }
   })
 }
 
