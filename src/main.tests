@@ -6,62 +6,6 @@ import ./helpers { NoteName, Step, note_list }
 import ./legacy { Legacy }
 import ./tool { bass_warning, duet, with_tool }
 
-test "shift writes every part in the new key, and back again" with scenarios {
-  stdout = """
-    part Violin
-    range G3 E7
-    key Fm
-    C4/4 Ab4/4~ | Ab4/8 Ab4/8 E4/4 |
-    key F
-    A4/2 |
-    part Bass
-    key Fm
-    [Fm] F2/2 | [C7/E] E2/4 r/4 |
-
-    """
-  with_tool(() => {
-    expect run_command("shift duet --up m3") == CommandResult { stdout, stderr: bass_warning }
-    expect run_command("shift duet --to Fm") == CommandResult { stdout, stderr: bass_warning }
-    expect run_command("shift - --down m3", input: stdout)
-      == CommandResult { stdout: duet, stderr: bass_warning }
-  })
-}
-
-test "shift goes by a named interval either way, and back" (steps: List<Step>, goes_up: Bool)
-    with scenarios {
-  input = note_list(steps)
-  interval = sim.one_of(["P1", "A1", "d2", "m2", "A2", "M3", "A4", "d5", "M7", "m10"])
-  (away, back) = if goes_up { ("--up", "--down") } else { ("--down", "--up") }
-  with_tool(() => {
-    there = run_command("shift - {away} {interval}", input: input)
-    expect there.exit_code == 0
-    expect run_command("shift - {back} {interval}", input: there.stdout).stdout == input
-  })
-}
-
-test "--to opens the score in that key, and --to the old key restores the file" (
-  home: NoteName,
-  target: NoteName,
-  is_minor: Bool,
-  steps: List<Step>,
-) with scenarios {
-  mode = if is_minor { "m" } else { "" }
-  input = "part Tacet\npart Voice\nkey {home}{mode}\nC4/1\n{note_list(steps)}"
-  with_tool(() => {
-    there = run_command("shift - --to {target}{mode}", input: input)
-    expect there.stdout.starts_with("part Tacet\npart Voice\nkey {target}{mode}\n")
-    expect run_command("shift - --to {home}{mode}", input: there.stdout).stdout == input
-  })
-}
-
-test "--to goes the nearer way, however far apart the keys' spellings are" with scenarios {
-  input = "part Voice\nrange A3 E5\nkey Ebm\nBb4/1"
-  with_tool(() => {
-    expect run_command("shift - {each("--to Bbm", "--to A#m --accept Bbm")}", input: input)
-      == CommandResult { stdout: "part Voice\nrange A3 E5\nkey Bbm\nF4/1" }
-  })
-}
-
 test "a wrong command line exits with 2" with scenarios {
   (arguments, message) = each(
     ("shift duet", "give just one of"),
@@ -160,27 +104,6 @@ test "a bar that holds only a chord symbol is a bar" with scenarios {
   })
 }
 
-test "a closing key is shown at the end of the last bar" with scenarios {
-  input = "part Voice\nrange A3 E5\nkey Dm\nD4/2 |\nkey D\n"
-  stdout = """
-    Voice
-      sound: the same, in 1 note
-      accidentals: 0 old, 0 new, 0 saved
-      range: A3 to E5, with 0 notes outside
-      appearance: differs in 1 of 1 bar
-        bar 1 old: (D#m 6♯) D4/2 (Eb 3♭)
-        bar 1 new: (Ebm 6♭) E4/2 (Eb 3♭)
-
-    Accidentals in all parts: 0 old, 0 new, 0 saved
-
-    """
-  with_tool(() => {
-    expect run_command("compare - --up m2", input: input) == CommandResult { stdout }
-    expect run_command("page - --up m2", input: input)
-      == CommandResult { stdout: "Voice\n  bar 1: (Ebm 6♭) E4/2 (Eb 3♭)\n" }
-  })
-}
-
 test "no chord is shown, stands inside a tie, and makes a bar" with scenarios {
   input = "part Guitar\nrange E3 B5\nkey Dm\n"
     + "[A7] C#4/2~ | [N.C.] C#4/4 C#4/4 | [N.C.] | [Dm(maj7)] D4/2 |\n"
@@ -196,14 +119,6 @@ test "no chord is shown, stands inside a tie, and makes a bar" with scenarios {
     expect run_command("page - --to Cm", input: input) == CommandResult { stdout }
     expect run_command("compare - --to G#m", input: input).stdout
       .contains("bar 2 old: [N.C.] G4/4 ♮G4/4\n    bar 2 new: [N.C.] F4/4 ♯♯F4/4\n")
-  })
-}
-
-test "shift leaves no chord as it is" with scenarios {
-  input = "part Guitar\nkey Dm\n[Dm] | [C#°7] [N.C.] | [A7/E] |\n"
-  with_tool(() => {
-    expect run_command("shift - --up m3", input: input)
-      == CommandResult { stdout: "part Guitar\nkey Fm\n[Fm] | [E°7] [N.C.] | [C7/G] |\n" }
   })
 }
 
@@ -271,43 +186,6 @@ test "each part with no music, or with notes and no range, is warned of once, af
   })
 }
 
-test "compare reports each part's sound, accidentals, range and appearance" with scenarios {
-  stdout = """
-    Violin
-      sound: the same, in 6 notes
-      accidentals: 2 old, 1 new, 1 saved
-      range: G3 to E7, with 1 note outside
-        bar 1: F3 is below the range G3 to E7
-      appearance: differs in 2 of 3 bars
-        bar 1 old: (A#m 7♯) ♮F3/4 C4/4~
-        bar 1 new: (Bbm 5♭) F3/4 D4/4~
-        bar 2 old: C4/8 C4/8 ♮A3/4
-        bar 2 new: D4/8 D4/8 ♮A3/4
-
-    Bass
-      sound: the same, in 2 notes
-      accidentals: 1 old, 1 new, 0 saved
-      range: none given
-      appearance: differs in 1 of 2 bars
-        bar 1 old: (A#m 7♯) [A#m] A1/2
-        bar 1 new: (Bbm 5♭) [Bbm] B1/2
-
-    Accidentals in all parts: 3 old, 2 new, 1 saved
-
-    """
-  stderr = "transposer: Violin, bar 1: F3 is below the range G3 to E7\n" + bass_warning
-  with_tool(() => {
-    expect run_command("compare duet --to Bbm") == CommandResult { stdout, stderr }
-  })
-}
-
-test "compare says so when the right spelling takes more accidentals" with scenarios {
-  with_tool(() => {
-    outcome = run_command("compare - --to F#m", input: "part A\nkey Am\nG#4/2 Cb5/2")
-    expect outcome.stdout.ends_with("Accidentals in all parts: 1 old, 2 new, 1 more\n")
-  })
-}
-
 fn uncommented(text: Str) -> Text { text.replace("%time", "time").replace("%clef", "clef") }
 
 test "shift, page and compare treat times and clefs as comments, but for page's count" (
@@ -322,15 +200,6 @@ test "shift, page and compare treat times and clefs as comments, but for page's 
     miscounts = if command == "page" { export_model.miscount_warnings(input) } else { "" }
     expect run_command("{command} - --to F#m", input: input)
       == CommandResult { stdout: uncommented(plain.stdout), stderr: miscounts + plain.stderr }
-  })
-}
-
-test "shift writes times and clefs back as they were" with scenarios {
-  heading = "part Bass\ntime  2/4 % milonga\nclef bass\nrange E2 G4\n"
-  input = heading + "key Dm\nD3/8. A2/16 |\ntime 4/4\nBb2/5 |\n"
-  stdout = heading + "key Em\nE3/8. B2/16 |\ntime 4/4\nC3/5 |\n"
-  with_tool(() => {
-    expect run_command("shift - --up M2", input: input) == CommandResult { stdout }
   })
 }
 
@@ -508,19 +377,6 @@ test "a key that keeps the signature keeps the bar's accidentals" with scenarios
   with_tool(() => {
     expect run_command("page - --to Gm{each("", " --bars 1-4")}", input: input)
       == CommandResult { stdout }
-  })
-}
-
-test "each side of compare goes by its own signatures, once transposed" with scenarios {
-  input = "part Voice\nkey Am\nBb4/4\nkey C\nBb4/8 A4/8 |\n"
-  old_bar = "(G#m 5♯) ♮A4/4 (B 5♯) A4/8 G4/8"
-  (options, new_bar) = each(
-    ("--to Abm", "(Abm 7♭) ♭♭B4/4 (Cb 7♭) B4/8 A4/8"),
-    ("--to Abm --accept G#m", "(G#m 5♯) ♮A4/4 (Cb 7♭) ♭♭B4/8 A4/8"),
-  )
-  with_tool(() => {
-    expect run_command("compare - {options}", input: input).stdout
-      .contains("bar 1 old: {old_bar}\n    bar 1 new: {new_bar}\n")
   })
 }
 

@@ -1,9 +1,9 @@
 // These tests run `export`. The files in golden/ are the arranger's own examples of its layout.
 import sim
 import server/scenarios { CommandResult, run_command }
-import ./export_model
-import ./helpers { NoteName }
-import ./tool { with_tool }
+import /src/export_model
+import /src/helpers { NoteName }
+import /src/tool { with_tool }
 
 const duet_xml: Str = embed "golden/duet.musicxml"
 const viola_xml: Str = embed "golden/viola.musicxml"
