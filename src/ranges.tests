@@ -1,7 +1,7 @@
 import sim
 import server/scenarios { run_command }
 import ./helpers { MiddleOctave, NoteName, Step, note_list, part_of }
-import ./tool { with_tool }
+import ./tool { bass_warning, with_tool }
 
 fn flagged(range: Str, music: Str) -> List<Text> {
   flags(part_of("{range}\n{music}")).map(flag => "{flag}")
@@ -20,6 +20,28 @@ test "a semitone beyond either end is flagged, in each bar where it's held" {
 }
 
 test "a part with no range has no flags" { expect flagged("", "C-1/4 G9/4").is_empty() }
+
+test "a note that the transposition takes out of range is flagged" with scenarios {
+  with_tool(() => {
+    expect run_command("shift duet --down M2").stderr == bass_warning
+
+    outcome = run_command("{each("shift", "page")} duet --down m3")
+    expect outcome.exit_code == 0 and outcome.stdout.contains("[Bm] B1/2")
+    expect outcome.stderr
+      == "transposer: Violin, bar 1: F#3 is below the range G3 to E7\n" + bass_warning
+  })
+}
+
+test "each part is flagged by its own range" with scenarios {
+  input = "part Voice\nrange A3 E5\nkey C\nC3/2 | E5/2\npart Bass\nrange E2 G4\nkey C\nC3/2 G4/2"
+  with_tool(() => {
+    expect run_command("shift - --up m2", input: input).stderr.lines() == [
+      "transposer: Voice, bar 1: Db3 is below the range A3 to E5",
+      "transposer: Voice, bar 2: F5 is above the range A3 to E5",
+      "transposer: Bass, bar 1: Ab4 is above the range E2 to G4",
+    ]
+  })
+}
 
 // The rest is a plain model, which reads a note list's text and shares no code with the command.
 fn piano_key(name: Str) -> Int {

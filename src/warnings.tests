@@ -1,5 +1,4 @@
-import server/scenarios { run_command }
-import ./export_model
+import server/scenarios { CommandResult, run_command }
 import ./helpers { Letters, Semitones, Step, key_of, note_list }
 import ./intervals { Interval }
 import ./legacy { Legacy }
@@ -37,48 +36,97 @@ test "triple signs are pointed out" {
   ]
 }
 
-// Some of these can't be counted, and some can be counted but not exported.
-table Filling     | text: Str {
-  half            | "C4/2"
-  triplets        | "C4/6 r/6 C4/6"
-  short           | "r/4.."
-  long            | "C4/2 r/4"
-  chords          | "[C] [N.C.]"
-  odd_length      | "C4/1 r/5"
-  nothing         | ""
-  late_chord      | "C4/4 [G7]"
-  remote_key      | "C4/2\nkey G#\nF####4/4"
-  tie_over_chords | "C4/2~ | [C] | C4/4"
-}
-
-table Change | text: Str {
-  unchanged  | ""
-  two_four   | "time 2/4\n"
-  three_four | "time 3/4\n"
-  twice      | "time 1/4\nkey F\ntime 4/8\n"
-}
-
-data DrawnPart { bars: List<(Change, Filling)>, closing: Change }
-
-fn DrawnPart.written(self, name: Str) -> Text {
-  music = @bars.map(((change, filling)) => "{change.text}{filling.text} |\n").join("")
-  "part {name}\nrange D4 D5\nkey C\n{music}{@closing.text}"
-}
-
-test "page alone warns of each part's first miscounted bar, ahead of the other warnings" (
-  viola: DrawnPart,
-  cello: DrawnPart,
-) with scenarios {
-  input = viola.written("Viola") + cello.written("Cello")
+test "a simpler key is offered until it's accepted" with scenarios {
+  input = "part A\nrange C4 C5\nkey E\nD#4/1"
   with_tool(() => {
-    shifted = run_command("shift - --up m2", input: input)
-    expect not shifted.stderr.contains("its time")
-    expect run_command("compare - --up m2", input: input).stderr == shifted.stderr
-
-    for passage in ["", " --bars 1"] {
-      outcome = run_command("page - --up m2{passage}", input: input)
-      expect outcome.exit_code == 0
-      expect outcome.stderr == export_model.miscount_warnings(shifted.stdout) + shifted.stderr
+    expect run_command("shift - --up M3", input: input) == CommandResult {
+      stdout: "part A\nrange C4 C5\nkey G#\nF##4/1",
+      stderr: "transposer: G# has 8 sharps, and Ab has 4 flats. To use it, add --accept Ab\n",
     }
+
+    expect run_command("shift - --up M3 --accept Ab", input: input)
+      == CommandResult { stdout: "part A\nrange C4 C5\nkey Ab\nG4/1" }
+  })
+}
+
+test "an unused key and a triple sharp are only warnings" with scenarios {
+  with_tool(() => {
+    outcome =
+      run_command("shift - --up M3 --accept Db", input: "part A\nrange C4 C5\nkey C\nD##4/1")
+    expect outcome.exit_code == 0 and outcome.stdout == "part A\nrange C4 C5\nkey E\nF###4/1"
+    expect outcome.stderr.lines() == [
+      "transposer: Db isn't a simpler equivalent of any key here",
+      "transposer: line 4: F###4/1 needs more than a double sharp or flat",
+    ]
+  })
+}
+
+test "a range on the part's line is only a name, so the part gets a warning" with scenarios {
+  input = "part Violin range G3 E7\nkey Dm\nA3/4 G3/4 |\n"
+  with_tool(() => {
+    expect run_command("shift - --down M2", input: input) == CommandResult {
+      stdout: "part Violin range G3 E7\nkey Cm\nG3/4 F3/4 |\n",
+      stderr: "transposer: Violin range G3 E7 has no range, so its notes aren't checked\n",
+    }
+  })
+}
+
+test "music on the part's line is only a name, so every command warns of the part" with scenarios {
+  voice = "part Voice\nrange A3 E5\nkey C\ntime 2/4\nC4/2 |\n"
+  bass = "part Bass key C C3/2 |\n"
+  stderr = "transposer: Bass key C C3/2 | has no music\n"
+  with_tool(() => {
+    expect run_command("shift - --up M2", input: voice + bass) == CommandResult {
+      stdout: "part Voice\nrange A3 E5\nkey D\ntime 2/4\nD4/2 |\n" + bass,
+      stderr,
+    }
+
+    for command in ["page -", "page - --bars 1", "compare -", "export -"] {
+      outcome = run_command("{command} --up M2", input: voice + bass)
+      expect outcome.exit_code == 0 and outcome.stderr == stderr
+    }
+  })
+}
+
+test "each part with no music, or with notes and no range, is warned of once, after the rest"
+    with scenarios {
+  input = """
+    part Viola
+    key C
+    C4/2 D4/2 |
+    part Guitar
+    key C
+    [C] r/1 |
+    part Tacet
+    part Flute
+    range C4 C7
+    key C
+    time 2/4
+    | |
+    part Resting
+    key C
+    r/1
+    part Muted
+    key C
+    [N.C.]
+    part Bass\u{1b}
+    key C
+    r/2 C2/2 |
+    part Voice
+    range A3 E5
+    key E
+    E5/1
+    """
+  with_tool(() => {
+    outcome = run_command("{each("shift", "page", "compare")} - --up M3", input: input)
+    expect outcome.exit_code == 0
+    expect outcome.stderr.lines() == [
+      "transposer: G# has 8 sharps, and Ab has 4 flats. To use it, add --accept Ab",
+      "transposer: Voice, bar 1: G#5 is above the range A3 to E5",
+      "transposer: Viola has no range, so its notes aren't checked",
+      "transposer: Tacet has no music",
+      "transposer: Flute has no music",
+      "transposer: Bass\u{fffd} has no range, so its notes aren't checked",
+    ]
   })
 }
