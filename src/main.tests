@@ -1,7 +1,7 @@
 // What the commands have in common. The tests of what each one reads and prints are in commands/.
 import sim
 import server/scenarios { CommandResult, run_command }
-import ./export_model
+import ./plain_model
 import ./helpers { NoteName, Step, note_list }
 import ./legacy { Legacy }
 import ./tool { bass_warning, duet, with_tool }
@@ -46,7 +46,7 @@ test "shift, page and compare treat times and clefs as comments, but for page's 
   with_tool(() => {
     plain = run_command("{command} - --to F#m", input: with_comments)
     input = uncommented(with_comments)
-    miscounts = if command == "page" { export_model.miscount_warnings(input) } else { "" }
+    miscounts = if command == "page" { plain_model.miscount_warnings(input) } else { "" }
     expect run_command("{command} - --to F#m", input: input)
       == CommandResult { stdout: uncommented(plain.stdout), stderr: miscounts + plain.stderr }
   })

@@ -17,7 +17,7 @@ test "a key signature covers every octave" {
   expect page("G#", "F##4/4 F#4/4") == "(G# 8♯) F4/4 ♯F4/4"
 }
 
-test "a key change cancels the bar's accidentals" {
+test "a key with another signature cancels the bar's accidentals" {
   expect page("C", "C#4/4\nkey G\nC#4/4 F#4/4") == "(C) ♯C4/4 (G 1♯) ♯C4/4 F4/4"
 }
 

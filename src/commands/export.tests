@@ -1,7 +1,7 @@
 // These tests run `export`. The files in golden/ are the arranger's own examples of its layout.
 import sim
 import server/scenarios { CommandResult, run_command }
-import /src/export_model
+import /src/plain_model
 import /src/helpers { NoteName }
 import /src/tool { with_tool }
 
@@ -144,12 +144,12 @@ fn compare_with_model(input: Str, options: Str) -> Int {
   outcome = run_command("export - {options}", input: input)
   if shifted.exit_code != 0 {
     expect outcome == shifted
-  } else if export_model.refusal(shifted.stdout) is some(start) {
+  } else if plain_model.refusal(shifted.stdout) is some(start) {
     expect outcome.exit_code == 1 and outcome.stdout == ""
     expect outcome.stderr.starts_with("transposer: {start}")
   } else {
     page = run_command("page - {options}", input: input).stdout
-    stdout = export_model.document(shifted.stdout, page)
+    stdout = plain_model.document(shifted.stdout, page)
     expect outcome == CommandResult { stdout, stderr: shifted.stderr }
   }
 

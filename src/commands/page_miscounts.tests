@@ -1,6 +1,6 @@
 // The warnings that only `page` gives, about bars that don't fit their time.
 import server/scenarios { CommandResult, run_command }
-import /src/export_model
+import /src/plain_model
 import /src/tool { with_tool }
 
 // Some of these can't be counted, and some can be counted but not exported.
@@ -75,7 +75,7 @@ test "page alone warns of each part's first miscounted bar, ahead of the other w
     for passage in ["", " --bars 1"] {
       outcome = run_command("page - --up m2{passage}", input: input)
       expect outcome.exit_code == 0
-      expect outcome.stderr == export_model.miscount_warnings(shifted.stdout) + shifted.stderr
+      expect outcome.stderr == plain_model.miscount_warnings(shifted.stdout) + shifted.stderr
     }
   })
 }

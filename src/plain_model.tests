@@ -1,5 +1,6 @@
-// A plain model of `export`, written from the arranger's words. It works from the text that `shift`
-// and `page` print, and shares no code with the command.
+// A plain model of `export`, and of `page`'s warnings about miscounted bars. It's written from the
+// arranger's words, works from the text that `shift` and `page` print, and shares no code with the
+// commands.
 
 // A bar is a list of words, in which keys and times look like key=Dm and time=2/4.
 data ModelPart { name: Text, clef: Text = "treble", bars: List<List<Text>> = [] }
