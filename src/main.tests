@@ -1,10 +1,10 @@
 // What the commands have in common. The tests of what each one reads and prints are in commands/.
 import sim
 import server/scenarios { CommandResult, run_command }
-import ./plain_model
-import ./helpers { NoteName, Step, note_list }
+import ./helpers { Step, note_list }
 import ./legacy { Legacy }
-import ./tool { bass_warning, duet, with_tool }
+import ./plain_model
+import ./tool { duet, with_tool }
 
 test "a wrong command line exits with 2" with scenarios {
   (arguments, message) = each(

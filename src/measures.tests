@@ -60,6 +60,11 @@ test "a bar that can't be written says why" {
   }
 }
 
+test "a bar's first bad symbol is reported, ahead of the lack of a time" {
+  expect measures_of("C4/5 C-1/4") fails Flaw { reason: "/5 isn't a length that can be exported" }
+  expect measures_of("C-1/4 C4/5") fails Flaw { reason: "C-1/4 is below octave 0" }
+}
+
 test "a key of more than seven signs is refused, but only if it would be written" {
   (key, simpler) = each(("G#", "Ab"), ("Fb", "E"), ("E#m", "Fm"), ("Dbm", "C#m"), ("C####", "E"))
   reason = "{key} has more than seven signs. To mend it, add --accept {simpler}"

@@ -49,6 +49,16 @@ test "a simpler key is offered until it's accepted" with scenarios {
   })
 }
 
+test "a triple sharp is written out, with a warning" with scenarios {
+  input = "part Violin\nrange G3 E7\nkey C\nE4/4 D##4/4 |\n"
+  with_tool(() => {
+    expect run_command("shift - --up M3", input: input) == CommandResult {
+      stdout: "part Violin\nrange G3 E7\nkey E\nG#4/4 F###4/4 |\n",
+      stderr: "transposer: line 4: F###4/4 needs more than a double sharp or flat\n",
+    }
+  })
+}
+
 test "an unused key and a triple sharp are only warnings" with scenarios {
   with_tool(() => {
     outcome =

@@ -1,5 +1,5 @@
 // What `compare` reports.
-import server/scenarios { CommandResult, run_command }
+import server/scenarios { CommandResult, run_command, write_file }
 import /src/tool { bass_warning, duet, with_tool }
 
 test "compare reports each part's sound, accidentals, range and appearance" with scenarios {
@@ -29,6 +29,39 @@ test "compare reports each part's sound, accidentals, range and appearance" with
   stderr = "transposer: Violin, bar 1: F3 is below the range G3 to E7\n" + bass_warning
   with_tool(() => {
     expect run_command("compare duet --to Bbm") == CommandResult { stdout, stderr }
+  })
+}
+
+test "compare lists each of a part's flags, and no bars of a part that looks the same"
+    with scenarios {
+  duo = "part Voice\nrange A3 E5\nkey Dm\nA3/4 Bb3/4 | C#4/2 |\n"
+    + "part Bass\nkey Dm\n[Gm] G2/2 | [A7] A2/2 |\n"
+  stdout = """
+    Voice
+      sound: the same, in 3 notes
+      accidentals: 2 old, 1 new, 1 saved
+      range: A3 to E5, with 2 notes outside
+        bar 1: G3 is below the range A3 to E5
+        bar 1: Ab3 is below the range A3 to E5
+      appearance: differs in 1 of 2 bars
+        bar 1 old: (Cm 3♭) G3/4 ♯G3/4
+        bar 1 new: (Cm 3♭) G3/4 A3/4
+
+    Bass
+      sound: the same, in 2 notes
+      accidentals: 0 old, 0 new, 0 saved
+      range: none given
+      appearance: differs in 0 of 2 bars
+
+    Accidentals in all parts: 2 old, 1 new, 1 saved
+
+    """
+  stderr = "transposer: Voice, bar 1: G3 is below the range A3 to E5\n"
+    + "transposer: Voice, bar 1: Ab3 is below the range A3 to E5\n"
+    + bass_warning
+  with_tool(() => {
+    write_file("scores/duo.notes", duo)
+    expect run_command("compare scores/duo.notes --down M2") == CommandResult { stdout, stderr }
   })
 }
 

@@ -1,8 +1,8 @@
 // These tests run `export`. The files in golden/ are the arranger's own examples of its layout.
 import sim
 import server/scenarios { CommandResult, run_command }
-import /src/plain_model
 import /src/helpers { NoteName }
+import /src/plain_model
 import /src/tool { with_tool }
 
 const duet_xml: Str = embed "golden/duet.musicxml"

@@ -69,3 +69,11 @@ test "a key that keeps the signature keeps the bar's accidentals" with scenarios
       == CommandResult { stdout }
   })
 }
+
+test "after keys in a row, the page has the sign that only the export needs" with scenarios {
+  input = "part Voice\nrange C3 E5\nkey Am\nG#4/4\nkey Em\nkey C\nG4/4 |\n"
+  with_tool(() => {
+    expect run_command("page - --down M2", input: input)
+      == CommandResult { stdout: "Voice\n  bar 1: (Gm 2♭) ♯F4/4 (Dm 1♭) (Bb 2♭) ♮F4/4\n" }
+  })
+}

@@ -62,6 +62,16 @@ test "page passes over the bars that it can't count, and stops at a part's first
   })
 }
 
+test "page counts a last bar by its own time, though a chord symbol ends it" with scenarios {
+  input = "part Guitar\nrange E3 B5\nkey C\nC4/1 |\ntime 2/4\nC4/2 | C4/2. [G7] |\ntime 3/4\n"
+  with_tool(() => {
+    expect run_command("page - --up M2", input: input) == CommandResult {
+      stdout: "Guitar\n  bar 1: (D 2♯) D4/1\n  bar 2: D4/2\n  bar 3: D4/2. [A7]\n",
+      stderr: "transposer: Guitar, bar 3: it's 1/4 longer than its time, 2/4\n",
+    }
+  })
+}
+
 test "page alone warns of each part's first miscounted bar, ahead of the other warnings" (
   viola: DrawnPart,
   cello: DrawnPart,

@@ -65,6 +65,14 @@ test "two parts are refused just when page would print their names alike" with s
   })
 }
 
+test "a tie between two spellings is refused, even across a key change" with scenarios {
+  input = "part Violin\nrange G3 E7\nkey E\nG#4/2~ |\nkey Ab\nAb4/2 |\n"
+  stderr = "transposer: line 6: G#4 is tied to Ab4, so spell them alike\n"
+  with_tool(() => {
+    expect run_command("page - --up M2", input: input) == CommandResult { exit_code: 1, stderr }
+  })
+}
+
 test "a time inside a bar is refused with its line" with scenarios {
   input = "part Voice\nrange A3 E5\nkey Dm\ntime 2/4\nD4/4\ntime 3/4\nF4/4 |\n"
   stderr = "transposer: line 6: a time has to come before the part's music or after a barline\n"

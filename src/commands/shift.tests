@@ -60,6 +60,24 @@ test "--to goes the nearer way, however far apart the keys' spellings are" with 
   })
 }
 
+test "--to takes C down to Gb, which doesn't give way to F#" with scenarios {
+  input = "part Voice\nrange C3 E5\nkey C\n[C] C4/4 [G7/B] B3/4 |\n"
+  with_tool(() => {
+    expect run_command("shift - --to Gb --accept F#", input: input) == CommandResult {
+      stdout: "part Voice\nrange C3 E5\nkey Gb\n[Gb] Gb3/4 [Db7/F] F3/4 |\n",
+      stderr: "transposer: F# isn't a simpler equivalent of any key here\n",
+    }
+  })
+}
+
+test "a note that's tied into an accepted key keeps its spelling" with scenarios {
+  input = "part Voice\nrange C3 E5\nkey Dm\nA4/2~ |\nkey D\n[D] A4/4 A4/4 |\n"
+  stdout = "part Voice\nrange C3 E5\nkey C#m\nG#4/2~ |\nkey Db\n[Db] G#4/4 Ab4/4 |\n"
+  with_tool(() => {
+    expect run_command("shift - --to C#m --accept Db", input: input) == CommandResult { stdout }
+  })
+}
+
 test "shift leaves no chord as it is" with scenarios {
   input = "part Guitar\nkey Dm\n[Dm] | [C#°7] [N.C.] | [A7/E] |\n"
   with_tool(() => {
@@ -74,5 +92,13 @@ test "shift writes times and clefs back as they were" with scenarios {
   stdout = heading + "key Em\nE3/8. B2/16 |\ntime 4/4\nC3/5 |\n"
   with_tool(() => {
     expect run_command("shift - --up M2", input: input) == CommandResult { stdout }
+  })
+}
+
+test "shift refuses to take a note below C-1" with scenarios {
+  stderr = "transposer: line 4: C-1 wouldn't stay between C-1 and G9\n"
+  with_tool(() => {
+    expect run_command("shift - --down m2", input: "part Bass\nkey C\nC0/2 |\nC-1/2 |\n")
+      == CommandResult { exit_code: 1, stderr }
   })
 }
