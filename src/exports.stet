@@ -48,8 +48,6 @@ pub Refusal is Shown {
   }
 }
 
-pub fn has_music(part: Part) -> Bool { part.items.any(item => pages.is_music(item.symbol)) }
-
 // Each measure has just its bar's notes, with their spellings, lengths, ties and accidentals.
 spec fn copies_notes(all: [Measure], bars: [Bar]) -> Bool {
   all.size == bars.size and every at, measure in all {
@@ -60,7 +58,7 @@ spec fn copies_notes(all: [Measure], bars: [Bar]) -> Bool {
 
 pub fn Export.of(score: Score) -> Export {
   claim if succeeds {
-    played = score.parts.filter(has_music)
+    played = score.parts.filter(Part.has_music)
     result.parts.size == played.size and every at, part in played {
       exported = result.parts[at]
       exported.title == part.title()
@@ -71,12 +69,12 @@ pub fn Export.of(score: Score) -> Export {
 
   var parts = List<ExportedPart>()
   for index, part in score.parts {
-    invariant parts.size == score.parts[..index].filter(has_music).size
+    invariant parts.size == score.parts[..index].filter(Part.has_music).size
     invariant every done in parts {
       keeps_time(done.measures) and are_equally_long(done.measures, parts[0].measures)
     }
 
-    if has_music(part) { parts.push(export_part(part, parts.first())) }
+    if part.has_music() { parts.push(export_part(part, parts.first())) }
   }
 
   if parts.is_empty() { fail Refusal.no_music }

@@ -68,7 +68,7 @@ pub fn Measure.of(bar: Bar, edit signatures: Signatures) -> Measure {
   for at, mark in bar.marks {
     invariant notes_of_events(events) == notes_of_marks(bar.marks[..at])
 
-    if pages.is_music(mark.symbol) and signatures.take_pending() is some(change) {
+    if mark.symbol.is_music() and signatures.take_pending() is some(change) {
       if change.key is some(key) { check_key(key) }
       signs.push(:change(change))
     }

@@ -69,7 +69,7 @@ pub fn first_in(bars: [Bar]) -> MiscountedBar? {
 fn opening_time(bar: Bar) -> TimeSignature? {
   var latest: TimeSignature? = none
   for mark in bar.marks {
-    if pages.is_music(mark.symbol) { break }
+    if mark.symbol.is_music() { break }
     if mark.symbol is :time(time) { latest = time }
   }
 

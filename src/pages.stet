@@ -136,7 +136,7 @@ fn into_bars(take marks: List<Mark>) -> List<Bar> {
 
     // An opening or doubled barline doesn't make a bar, or the bar numbers would be off.
     if mark.symbol is not :barline {
-      if is_music(mark.symbol) { has_music = true }
+      if mark.symbol.is_music() { has_music = true }
       bar.marks.push(mark)
     } else if has_music {
       bars.push(replace(edit bar, Bar {}))
@@ -152,12 +152,6 @@ fn into_bars(take marks: List<Mark>) -> List<Bar> {
   }
 
   bars
-}
-
-// Any of these makes a bar. A chord symbol does too, since a guitar's part may have nothing else.
-pub table is_music(symbol: Symbol) -> Bool {
-  :note(_) or :rest(_) or :chord(_) or :no_chord => true
-  :key(_) or :time(_) or :barline                => false
 }
 
 fn accidental(sharps: Int) -> Text {

@@ -39,6 +39,16 @@ pub spec fn key_before(items: [Item], at: Int) -> Tonality? {
   if items[at - 1].symbol is :key(key) { key } else { key_before(items, at - 1) }
 }
 
+// A chord symbol counts as music, since a guitar's part may have nothing else.
+pub fn Symbol.is_music(self) -> Bool {
+  match self {
+    :note(_) | :rest(_) | :chord(_) | :no_chord => true
+    :key(_) | :time(_) | :barline => false
+  }
+}
+
+pub fn Part.has_music(self) -> Bool { @items.any(item => item.symbol.is_music()) }
+
 // Returns the part's name in a form that's safe to show on a terminal.
 pub fn Part.title(self) -> Text { printf.replace_control_chars(@name) }
 

@@ -1,5 +1,4 @@
 // What the arranger should look at before handing out a transposed score.
-import ./exports { has_music }
 import ./keys { Tonality }
 import ./miscounts
 import ./pages
@@ -58,7 +57,7 @@ fn about_ranges(score: Score) -> List<Text> {
 
 fn about_omissions(score: Score) -> List<Text> {
   score.parts.filter_map(part => {
-    if not has_music(part) { return "{part.title()} has no music" }
+    if not part.has_music() { return "{part.title()} has no music" }
     if part.range is not none or not part.items.any(item => item.symbol is :note(_)) { return none }
     "{part.title()} has no range, so its notes aren't checked"
   })
