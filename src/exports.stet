@@ -1,7 +1,7 @@
 // A score whose bars have been counted, so that its parts can be played together.
+import ./counts
 import ./lengths
-import ./measures { Flaw, Measure, Signatures, keep_their_lengths, notes_of_events, notes_of_marks }
-import ./miscounts { Miscount }
+import ./measures { Change, Flaw, Measure, keep_their_lengths, notes_of_events, notes_of_marks }
 import ./pages { Bar }
 import ./scores { Clef, Part, Score }
 
@@ -26,11 +26,9 @@ spec fn elapsed(all: [Measure], bars: Int) -> Int {
 
 // No bar is longer than its time, and only the first and the last may be shorter.
 spec fn keeps_time(all: [Measure]) -> Bool {
-  every at, measure in all { fits_time(measure, at == 0 or at == all.size - 1) }
-}
-
-spec fn fits_time(measure: Measure, may_be_short: Bool) -> Bool {
-  miscounts.fits_time(measure.span(), measure.time, may_be_short)
+  every at, measure in all {
+    counts.fits_time(measure.span(), measure.count.time, at == 0 or at == all.size - 1)
+  }
 }
 
 spec fn are_equally_long(one: [Measure], other: [Measure]) -> Bool {
@@ -99,16 +97,19 @@ fn export_part(part: Part, first_part: read ExportedPart?) -> ExportedPart {
   }
 
   (title, bars) = (part.title(), pages.lay_out(part.items))
-  var done = List<Measure>(), signatures = Signatures {}
-  for at, bar in bars {
-    invariant every index, each in done { fits_time(each, index == 0 or index == bars.size - 1) }
+  var done = List<Measure>(), pending = Change {}
+  for at, count in counts.of_bars(bars) {
+    invariant every index, each in done {
+      counts.fits_time(each.span(), each.count.time, index == 0 or index == bars.size - 1)
+    }
+
     invariant if first_part is some(first) {
       at <= first.measures.size and are_equally_long(done, first.measures[..at])
     }
 
     {
-      measure = Measure.of(bar, edit signatures)
-      check_time(measure, may_be_short: at == 0 or at == bars.size - 1)
+      measure = Measure.of(bars[at], count, edit pending)
+      if not measure.count.is_right() { fail Flaw { reason: measure.count.complaint() } }
       if first_part is some(first) { check_against(first, at, measure) }
       done.push(measure)
     } catch flaw {
@@ -124,19 +125,11 @@ fn export_part(part: Part, first_part: read ExportedPart?) -> ExportedPart {
   ExportedPart { title, clef: part.clef, measures: done }
 }
 
-fn check_time(measure: Measure, may_be_short: Bool) {
-  claim succeeds == fits_time(measure, may_be_short)
-
-  if Miscount.of(measure.duration(), measure.time, may_be_short) is some(miscount) {
-    fail Flaw { reason: "{miscount}" }
-  }
-}
-
 fn check_against(first: ExportedPart, at: Int, measure: Measure) {
   claim succeeds == (first.measures.get(at) is some(same) and same.span() == measure.span())
 
   other = first.measures.get(at) else fail Flaw { reason: "{first.title} has no such bar" }
-  excess = measure.duration() - other.duration()
+  excess = measure.count.duration - other.count.duration
   if excess != 0 {
     fail Flaw { reason: "it's {lengths.difference(excess)} than in {first.title}" }
   }

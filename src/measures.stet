@@ -1,11 +1,15 @@
 // A page's bar as it's exported: a row of notes and rests, each with what's written before it.
+import ./counts { Count }
 import ./keys { Tonality }
 import ./lengths { Length }
 import ./pages { Bar, Mark }
 import ./pitches { Spelling }
 import ./scores { Chord, Note, Symbol, TimeSignature }
 
-pub data Measure { time: TimeSignature, events: List<Event> }
+pub type Measure { pub readonly count: Count, pub readonly events: List<Event> }
+  // What's written lasts just as long as was counted.
+  claim @count.duration == span_of_events(@events)
+
 pub data Event { signs: List<Sign>, sound: Sound }
 
 pub type Sign = change(Change) | chord(Chord) | no_chord
@@ -24,14 +28,10 @@ pub fn Sound.duration(self) -> Int {
   }
 }
 
-pub fn Measure.duration(self) -> Int {
-  claim result == @span()
+// How long it takes to play the notes and rests that are written.
+pub spec fn Measure.span(self) -> Int { span_of_events(@events) }
 
-  @events.sum(event => event.sound.duration())
-}
-
-// The same, for claims, whose arithmetic can't overflow.
-pub spec fn Measure.span(self) -> Int { @events.sum(event => event.sound.duration()) }
+spec fn span_of_events(events: [Event]) -> Int { events.sum(event => event.sound.duration()) }
 
 pub spec fn notes_of_events(events: [Event]) -> [WrittenNote] {
   events.flat_map(event => if event.sound is :note(written, _) { [written] } else { [] })
@@ -51,32 +51,32 @@ pub spec fn keep_their_lengths(events: [Event]) -> Bool {
   }
 }
 
-// What carries over from bar to bar. A key or a time is pending until music follows it.
-pub data Signatures { time: TimeSignature? = none, pending: Change = Change {} }
-
-fn Signatures.take_pending(edit self) -> Change? {
-  if @pending.key is none and @pending.time is none { return none }
-  @time = @pending.time else @time
-  replace(edit @pending, Change {})
+fn Change.take(edit self) -> Change? {
+  if @key is none and @time is none { none } else { replace(edit self, Change {}) }
 }
 
-pub fn Measure.of(bar: Bar, edit signatures: Signatures) -> Measure {
+// A key or a time is pending until music follows it, which may be in a later bar.
+pub fn Measure.of(bar: Bar, counted: Count?, edit pending: Change) -> Measure {
+  proved require if counted is some(count) { count.duration == counts.span_of(bar, count.time) }
+  claim if succeeds { counted == result.count }
   claim if succeeds { notes_of_events(result.events) == notes_of_marks(bar.marks) }
   claim if succeeds { keep_their_lengths(result.events) }
 
   var events = List<Event>(), signs = List<Sign>()
   for at, mark in bar.marks {
     invariant notes_of_events(events) == notes_of_marks(bar.marks[..at])
+    invariant span_of_events(events) == counts.total_length(bar.marks[..at])
+    invariant events.size <= counts.total_length(bar.marks[..at])
 
-    if mark.symbol.is_music() and signatures.take_pending() is some(change) {
+    if mark.symbol.is_music() and pending.take() is some(change) {
       if change.key is some(key) { check_key(key) }
       signs.push(:change(change))
     }
 
     check_spelling(mark.symbol)
     match mark.symbol {
-      :key(key) => signatures.pending.key = key
-      :time(time) => signatures.pending.time = time
+      :key(key) => pending.key = key
+      :time(time) => pending.time = time
       :chord(chord) => signs.push(:chord(chord))
       :no_chord => signs.push(:no_chord)
       :note(note) =>
@@ -87,18 +87,19 @@ pub fn Measure.of(bar: Bar, edit signatures: Signatures) -> Measure {
     }
   }
 
-  time = signatures.time else fail Flaw { reason: "expected a time before it, as in 'time 2/4'" }
+  // Its lengths have all been read, so if the bar couldn't be counted, that's for lack of a time.
+  count = counted else fail Flaw { reason: "expected a time before it, as in 'time 2/4'" }
   if events.is_empty() {
     if bar.marks.any(mark => mark.is_in_tie) {
       fail Flaw { reason: "a tie passes over it, and it has no note" }
     }
 
-    events.push(Event { signs, sound: :bar_rest(time) })
+    events.push(Event { signs, sound: :bar_rest(count.time) })
   } else if not signs.is_empty() {
     fail Flaw { reason: "a chord symbol follows its last note or rest" }
   }
 
-  Measure { time, events }
+  Measure { count, events }
 }
 
 fn sound_of(note: Note, mark: Mark) -> Sound {

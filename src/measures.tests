@@ -1,9 +1,9 @@
 import ./helpers { bars_of }
 
 fn measures_of(music: Str) -> List<Measure> {
-  var signatures = Signatures {}, measures = List<Measure>()
-  for bar in bars_of(music) { measures.push(Measure.of(bar, edit signatures)) }
-
+  bars = bars_of(music)
+  var pending = Change {}, measures = List<Measure>()
+  for at, count in counts.of_bars(bars) { measures.push(Measure.of(bars[at], count, edit pending)) }
   measures
 }
 
@@ -37,8 +37,8 @@ test "the last key and time go together just before the next music, or else nowh
 
 test "a time lasts until the next, and one that no music follows changes no bar" {
   measures = measures_of("time 2/4\n[C] | [C] |\ntime 6/8\n[C] | [C] |\ntime 4/4")
-  expect measures.map(measure => "{measure.time}") == ["2/4", "2/4", "6/8", "6/8"]
-  expect measures.map(measure => measure.duration()) == [384, 384, 576, 576]
+  expect measures.map(measure => "{measure.count.time}") == ["2/4", "2/4", "6/8", "6/8"]
+  expect measures.map(measure => measure.count.duration) == [384, 384, 576, 576]
 }
 
 test "a bar of chord symbols gets its rest after the last of them" {

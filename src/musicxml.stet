@@ -31,7 +31,7 @@ fn escaped(title: Str) -> Text {
 fn measure_lines(part: ExportedPart) -> Text {
   var xml = "", opening_clef: Clef? = part.clef
   for at, measure in part.measures {
-    is_pickup = at == 0 and measure.duration() < lengths.full_bar(measure.time)
+    is_pickup = at == 0 and measure.count.excess() < 0
     xml.add("<measure number=\"{at + 1}\"{if is_pickup { ` implicit="yes"` } else { "" }}>\n")
     for event in measure.events { xml.add(event_lines(event, edit opening_clef)) }
     xml.add("</measure>\n")

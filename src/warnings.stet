@@ -1,6 +1,6 @@
 // What the arranger should look at before handing out a transposed score.
+import ./counts
 import ./keys { Tonality }
-import ./miscounts
 import ./pages
 import ./pitches { Pitch, Spelling }
 import ./ranges
@@ -21,7 +21,7 @@ pub fn about(score: Score, accepted: [Tonality], counts_bars: Bool = false) -> L
   }
 
   claim every part in score.parts {
-    if counts_bars and miscounts.first_in(pages.lay_out(part.items)) is some(bar) {
+    if counts_bars and counts.first_miscounted(pages.lay_out(part.items)) is some(bar) {
       result.has("{part.title()}, {bar}")
     }
   }
@@ -42,9 +42,9 @@ spec fn is_playable_or_mentioned(pitch: Pitch, part: Part, warnings: [Text]) -> 
 
 fn about_bar_lengths(part: Part) -> Text? {
   spec bars = pages.lay_out(part.items)
-  claim (result is not none) == any at in 0..bars.size { miscounts.is_miscounted(bars, at) }
+  claim (result is not none) == any at in 0..bars.size { counts.is_miscounted(bars, at) }
 
-  "{part.title()}, {try miscounts.first_in(pages.lay_out(part.items))}"
+  "{part.title()}, {try counts.first_miscounted(pages.lay_out(part.items))}"
 }
 
 fn about_ranges(score: Score) -> List<Text> {

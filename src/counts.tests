@@ -1,6 +1,6 @@
 import ./helpers { bars_of }
 
-fn found_in(music: Str) -> Text? { "{try first_in(bars_of(music))}" }
+fn found_in(music: Str) -> Text? { "{try first_miscounted(bars_of(music))}" }
 
 test "only the first and last bars may be short, even if those can't be counted" {
   expect found_in("time 2/4\n| r/8 | | r/2 | r/4. |\nkey G\n|") is none
