@@ -1,7 +1,8 @@
 // Counts a part's bars, for both `page` and `export`. They differ only in what they do next: `page`
 // passes over a bar that can't be counted and warns of a miscounted one, and `export` refuses both.
+import ./accidentals { Mark }
 import ./lengths { Length }
-import ./pages { Bar, Mark }
+import ./pages { Bar }
 import ./scores { Note, Symbol, TimeSignature }
 
 // How long a bar is, and how long it should be.

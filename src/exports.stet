@@ -1,7 +1,8 @@
 // A score whose bars have been counted, so that its parts can be played together.
+import ./changes { Change }
 import ./counts
 import ./lengths
-import ./measures { Change, Flaw, Measure, keep_their_lengths, notes_of_events, notes_of_marks }
+import ./measures { Flaw, Measure, keep_their_lengths, notes_of_events, notes_of_marks }
 import ./pages { Bar }
 import ./scores { Clef, Part, Score }
 

@@ -2,6 +2,7 @@
 import ./intervals { Interval }
 import ./keys { Tonality }
 import ./legacy { Legacy }
+import ./notation { bar_text }
 import ./pages { Bar }
 import ./pitches { Letter, Pitch, Spelling }
 import ./scores { Part }
@@ -30,6 +31,8 @@ pub fn part_of(music: Str, key: Str = "C") -> Part {
 }
 
 pub fn bars_of(music: Str, key: Str = "C") -> List<Bar> { pages.lay_out(part_of(music, key).items) }
+
+pub fn page(key: Str, music: Str) -> Text { bars_of(music, key).map(bar_text).join(" | ") }
 
 // Together these make every interval up to a tenth, and many that have no name.
 pub type Letters = Int where -9 <= it <= 9

@@ -1,8 +1,10 @@
 // A page's bar as it's exported: a row of notes and rests, each with what's written before it.
+import ./accidentals { Mark }
+import ./changes { Change }
 import ./counts { Count }
 import ./keys { Tonality }
 import ./lengths { Length }
-import ./pages { Bar, Mark }
+import ./pages { Bar }
 import ./pitches { Spelling }
 import ./scores { Chord, Note, Symbol, TimeSignature }
 
@@ -13,7 +15,6 @@ pub type Measure { pub readonly count: Count, pub readonly events: List<Event> }
 pub data Event { signs: List<Sign>, sound: Sound }
 
 pub type Sign = change(Change) | chord(Chord) | no_chord
-pub data Change { key: Tonality? = none, time: TimeSignature? = none }
 
 pub type Sound = note(WrittenNote, Length) | rest(Length) | bar_rest(TimeSignature)
 pub data WrittenNote { note: Note, has_accidental: Bool, ends_tie: Bool }
@@ -51,11 +52,7 @@ pub spec fn keep_their_lengths(events: [Event]) -> Bool {
   }
 }
 
-fn Change.take(edit self) -> Change? {
-  if @key is none and @time is none { none } else { replace(edit self, Change {}) }
-}
-
-// A key or a time is pending until music follows it, which may be in a later bar.
+// `pending` carries a key that stands just before a barline into the next bar.
 pub fn Measure.of(bar: Bar, counted: Count?, edit pending: Change) -> Measure {
   proved require if counted is some(count) { count.duration == counts.span_of(bar, count.time) }
   claim if succeeds { counted == result.count }
@@ -68,22 +65,20 @@ pub fn Measure.of(bar: Bar, counted: Count?, edit pending: Change) -> Measure {
     invariant span_of_events(events) == counts.total_length(bar.marks[..at])
     invariant events.size <= counts.total_length(bar.marks[..at])
 
-    if mark.symbol.is_music() and pending.take() is some(change) {
+    if changes.due_before(mark.symbol, edit pending) is some(change) {
       if change.key is some(key) { check_key(key) }
       signs.push(:change(change))
     }
 
     check_spelling(mark.symbol)
     match mark.symbol {
-      :key(key) => pending.key = key
-      :time(time) => pending.time = time
       :chord(chord) => signs.push(:chord(chord))
       :no_chord => signs.push(:no_chord)
       :note(note) =>
         events.push(Event { signs: replace(edit signs, []), sound: sound_of(note, mark) })
       :rest(length) =>
         events.push(Event { signs: replace(edit signs, []), sound: :rest(parse_length(length)) })
-      :barline => {}
+      :key(_) | :time(_) | :barline => {}
     }
   }
 

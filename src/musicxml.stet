@@ -1,8 +1,9 @@
 // Writes an exported score as MusicXML, with a line for each note, chord symbol and change.
 import codec
+import ./changes { Change }
 import ./exports { Export, ExportedPart }
 import ./lengths { Length }
-import ./measures { Change, Event, Sound, WrittenNote }
+import ./measures { Event, Sound, WrittenNote }
 import ./pitches { Spelling }
 import ./scores { Chord, Clef }
 

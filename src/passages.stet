@@ -1,8 +1,9 @@
 // A run of bars that's shown by itself.
 part proofs/passages
 
+import ./accidentals { Mark }
 import ./keys { Tonality }
-import ./pages { Bar, Mark, marks_in }
+import ./pages { Bar, marks_in }
 import ./scores { Item, Symbol }
 
 // Bars are numbered from 1, and both ends are included.
@@ -46,7 +47,7 @@ pub fn Passage.lay_out(self, bars: [Bar]) -> List<Bar> {
   claim music_in(marks_in(result)) == @music_of(bars)
 
   items = @items(bars)
-  proof barlines_are_silent(items, pages.mark_accidentals(items))
+  proof barlines_are_silent(items, accidentals.mark_accidentals(items))
   pages.lay_out(items)
 }
 

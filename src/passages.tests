@@ -1,4 +1,5 @@
 import ./helpers { bars_of }
+import ./notation { bar_text }
 
 test "a passage is one bar, or two in order" {
   expect Passage.read("5-8") == Passage { first: 5, last: 8 }
@@ -41,7 +42,7 @@ test "a bar's number may be of any size" {
 
 fn shown(wanted: Str, music: Str) -> Text {
   passage = Passage.read(wanted) else panic("not a passage")
-  passage.lay_out(bars_of(music)).map(bar => "{bar}").join(" | ")
+  passage.lay_out(bars_of(music)).map(bar_text).join(" | ")
 }
 
 test "a passage has those of its bars that the part has" {

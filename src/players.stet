@@ -1,13 +1,14 @@
 // How a player reads a part's accidentals. The page's claims are stated in these terms.
-import ./pages { Mark }
+import ./accidentals { Mark }
 import ./pitches { Letter }
-import ./scores { Item }
+import ./scores { Item, key_before }
 import ./ties
 
 // Players differ on whether a sharp or flat that's tied into a bar lasts through it.
 pub type Habit = keeps_tied_sign | forgets_tied_sign
 
-// The page has every key, but of several in a row, the export has only the last.
+// The page has every key. The export shows a key only where music comes next, so of several in a
+// row, it has only the last.
 pub type Edition = page | export
 
 // Each symbol has its mark. A note has an accidental if some player would misread it without one,
@@ -61,9 +62,12 @@ pub spec fn sharps_assumed(
 // A staff shows only a key's signature, so a player can't see a change from Am to C.
 pub spec fn signs_shown(items: [Item], at: Int, edition: Edition) -> Int {
   if at <= 0 or at > items.size { return 0 }
-  is_printed = edition is :page or at == items.size or items[at].symbol is not :key(_)
-  if items[at - 1].symbol is :key(key) and is_printed { return key.signs() }
+  if edition is :page or is_music_next(items, at) { return key_before(items, at)?.signs() else 0 }
   signs_shown(items, at - 1, edition)
+}
+
+pub spec fn is_music_next(items: [Item], at: Int) -> Bool {
+  items.get(at)?.symbol is some(:note(_) | :rest(_) | :chord(_) | :no_chord)
 }
 
 // A key's seven notes are neighbors on the line of fifths, as F C G D A E B are with no signs.

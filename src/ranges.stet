@@ -1,7 +1,8 @@
 // Finds the notes that an instrument can't play.
 part proofs/ranges
 
-import ./pages { Mark }
+import ./accidentals { Mark }
+import ./pages
 import ./pitches { Pitch }
 import ./scores { InstrumentRange, Item, Part, Symbol }
 
@@ -55,7 +56,7 @@ pub fn flags(part: Part) -> List<Flag> {
   range = part.range else return []
   bars = pages.lay_out(part.items)
   prove unplayable_marks(pages.marks_in(bars), range) == unplayable_items(part.items, range) by {
-    barlines_are_playable(part.items, pages.mark_accidentals(part.items), range)
+    barlines_are_playable(part.items, accidentals.mark_accidentals(part.items), range)
   }
 
   var found = List<Flag>()

@@ -1,5 +1,6 @@
 // What the command prints for people to read.
 import ./comparison { Comparison }
+import ./notation { bar_text }
 import ./pages { Bar }
 import ./passages { Passage }
 import ./ranges
@@ -35,7 +36,7 @@ pub fn excerpt(score: Score, passage: Passage) -> Text {
 
 fn part_page(part: Part, bars: [Bar], first_number: Int) -> Text {
   var text = "{part.title()}\n"
-  for at, bar in bars { text.add("  bar {first_number + at}: {bar}\n") }
+  for at, bar in bars { text.add("  bar {first_number + at}: {bar_text(bar)}\n") }
   text
 }
 
@@ -111,7 +112,8 @@ fn appearance_lines(old_bars: [Bar], new_bars: [Bar]) -> Text {
   var differences = List<Text>()
   for at, new_bar in new_bars {
     if old_bars[at] != new_bar {
-      differences.push("    bar {at + 1} old: {old_bars[at]}\n    bar {at + 1} new: {new_bar}\n")
+      (old_text, new_text) = (bar_text(old_bars[at]), bar_text(new_bar))
+      differences.push("    bar {at + 1} old: {old_text}\n    bar {at + 1} new: {new_text}\n")
     }
   }
 
