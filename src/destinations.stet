@@ -35,9 +35,6 @@ pub fn Destination.interval_from(self, score: Score) -> Interval {
       and opening.tonic.fifths() + result.fifths() == target.tonic.fifths()
   }
 
-  // The other octave is never nearer, so no singer is moved by more than a tritone.
-  claim if self is :key(_) and succeeds { -6 <= result.semitones <= 6 }
-
   match self {
     :interval(interval) => interval
     :key(target) => interval_from_opening_key(score, target)

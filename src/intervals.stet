@@ -10,7 +10,8 @@ type IntervalNumber = Int where 1 <= it <= 99
 // Without its octaves, an interval is a number of steps along the line of fifths.
 pub spec fn Interval.fifths(self) -> Int { 7 * @semitones - 12 * @letters }
 
-// No other octave is nearer in sound, or as near and fewer letters away.
+// No other octave is nearer in sound, or as near and fewer letters away. So no singer is moved by
+// more than a tritone.
 pub spec fn Interval.is_the_nearer_way(self) -> Bool {
   -6 < @semitones < 6
     or (@semitones == 6 and @letters <= 3)

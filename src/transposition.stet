@@ -1,33 +1,13 @@
 // The new transposition, which keeps the spelling.
+part proofs/transposition
+
 import ./intervals { Interval }
 import ./keys { Tonality }
-import ./pitches
 import ./scores { Chord, Item, Note, Part, Score, Symbol, key_before }
 import ./ties
 
-// Each note keeps its place, its length and its tie, and sounds `semitones` higher.
-spec fn notes_move_by(from: [Item], to: [Item], semitones: Int) -> Bool {
-  from.size == to.size and every at, item in from {
-    if item.symbol is :note(a) {
-      to[at].symbol is :note(b)
-        and b.pitch.sound() == a.pitch.sound() + semitones
-        and b.length == a.length
-        and b.is_tied == a.is_tied
-    } else {
-      to[at].symbol is not :note(_)
-    }
-  }
-}
-
-// Every symbol has moved by exactly this interval, and nothing else has changed.
-pub spec fn items_are_apart(from: [Item], to: [Item], interval: Interval) -> Bool {
-  from.size == to.size and every at, item in from {
-    is_moved(item, to[at], interval.semitones, interval.fifths())
-  }
-}
-
 // Every symbol has moved as its own section's key has, and nothing else has changed.
-spec fn items_follow_keys(
+pub spec fn items_follow_keys(
   from: [Item],
   to: [Item],
   interval: Interval,
@@ -98,17 +78,7 @@ pub fn transpose(score: Score, interval: Interval, accepted: [Tonality] = []) ->
   }
 
   claim every at, part in score.parts {
-    if accepted.is_empty() {
-      items_are_apart(part.items, result.parts[at].items, interval)
-    }
-  }
-
-  claim every at, part in score.parts {
     items_follow_keys(part.items, result.parts[at].items, interval, accepted)
-  }
-
-  claim every at, part in score.parts {
-    notes_move_by(part.items, result.parts[at].items, interval.semitones)
   }
 
   claim every at, part in score.parts {
@@ -155,45 +125,26 @@ pub proof fn accepting_leaves_other_sections_alone(
   }
 }
 
-proof fn items_come_back(start: [Item], there: [Item], back: [Item], up: Interval, down: Interval) {
-  require down.letters == -up.letters and down.semitones == -up.semitones
-  require items_are_apart(start, there, up) and items_are_apart(there, back, down)
-  claim back == start
-}
-
 // A section runs from one key change to the next, and all of it moves by one interval. But the end
 // of a tie moves as its start did, even if a new section began between them.
 fn transpose_items(items: [Item], interval: Interval, accepted: [Tonality]) -> List<Item> {
-  claim notes_move_by(items, result, interval.semitones)
-  claim if ties.share_spelling(items) { ties.share_spelling(result) }
-  claim if accepted.is_empty() { items_are_apart(items, result, interval) }
   claim items_follow_keys(items, result, interval, accepted)
+  claim if ties.share_spelling(items) { ties.share_spelling(result) } by {
+    ties_stay_whole(items, result, interval, accepted)
+  }
 
   var moved = List<Item>(), of_section = interval, of_open_tie: Interval? = none
   for at, item in items {
-    invariant notes_move_by(items[..at], moved, interval.semitones)
-    invariant of_section.semitones == interval.semitones
-    invariant if of_open_tie is some(held) { held.semitones == interval.semitones }
-    invariant if ties.share_spelling(items) { ties.share_spelling(moved) }
-    invariant if ties.note_before(moved, at) is some(start) and start.is_tied {
-      of_open_tie is some(held)
-        and ties.note_before(items, at) is some(original)
-        and original.is_tied
-        and pitches.are_apart(original.pitch, start.pitch, held)
-    }
+    // `of_section` is the interval for the key in force.
+    invariant is_interval_for(of_section, key_before(items, at), interval, accepted)
 
-    invariant if accepted.is_empty() {
-      of_section == interval
-        and (of_open_tie else interval) == interval
-        and items_are_apart(items[..at], moved, interval)
-    }
-
-    invariant of_section.fifths() == fifths_for(key_before(items, at), interval, accepted)
+    // While a tie is open, `of_open_tie` is the interval for the key that it started in.
     invariant (of_open_tie is none) == (ties.open_tie(items, at) is none)
     invariant if of_open_tie is some(held) and ties.open_tie(items, at) is some(start) {
-      held.fifths() == fifths_for(key_before(items, start), interval, accepted)
+      is_interval_for(held, key_before(items, start), interval, accepted)
     }
 
+    // The symbols so far have followed their keys.
     invariant every done in 0..at {
       fifths = fifths_for(section_of(items, done), interval, accepted)
       is_moved(items[done], moved[done], interval.semitones, fifths)

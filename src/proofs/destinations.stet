@@ -11,7 +11,7 @@ spec fn key_is_moved(from: Tonality?, to: Tonality?, interval: Interval) -> Bool
 proof fn first_key_of_parts_moves(from: [Part], to: [Part], interval: Interval, count: Int) {
   require from.size == to.size
   require every at, part in from {
-    transposition.items_are_apart(part.items, to[at].items, interval)
+    transposition.items_follow_keys(part.items, to[at].items, interval, [])
   }
 
   claim key_is_moved(first_key_of_parts(from, count), first_key_of_parts(to, count), interval)
@@ -24,6 +24,6 @@ proof fn first_key_of_parts_moves(from: [Part], to: [Part], interval: Interval, 
 }
 
 proof fn first_key_moves(from: [Item], to: [Item], interval: Interval, count: Int) {
-  require transposition.items_are_apart(from, to, interval)
+  require transposition.items_follow_keys(from, to, interval, [])
   claim key_is_moved(first_key(from, count), first_key(to, count), interval)
 }
