@@ -117,8 +117,12 @@ spec fn Command.has_printed(self, options: Options, both: Comparison) -> Bool {
 }
 
 fn Command.warning_lines(self, score: Score, accepted: [Tonality]) -> Text {
-  counts_bars = self is :page(_, _, _)
-  warnings.about(score, accepted, counts_bars).map(warning => "transposer: {warning}\n").join("")
+  all = match self {
+    :page(_, _, _) => warnings.for_page(score, accepted)
+    :shift(_, _) | :compare(_, _) | :export(_, _) => warnings.about(score, accepted)
+  }
+
+  all.map(warning => "transposer: {warning}\n").join("")
 }
 
 fn run(command: Command) {

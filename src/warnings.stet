@@ -6,28 +6,47 @@ import ./pitches { Pitch, Spelling }
 import ./ranges
 import ./scores { Part, Score, Symbol }
 
-pub fn about(score: Score, accepted: [Tonality], counts_bars: Bool = false) -> List<Text> {
-  // Silence about a note means that it can be played.
-  claim every part in score.parts {
-    every item in part.items {
-      if item.symbol is :note(note) { is_playable_or_mentioned(note.pitch, part, result) }
-    }
-  }
+// Returns the warnings that every command gives. Their order is one of the rules in NOTES.md.
+pub fn about(score: Score, accepted: [Tonality]) -> List<Text> {
+  claim accounts_for_every_note(score, result)
+  claim accounts_for_every_part(score, result)
 
-  // Silence about a part means that there was music in it to transpose.
-  claim every part in score.parts {
-    result.has("{part.title()} has no music")
-      or any item in part.items { item.symbol is :note(_) | :rest(_) | :chord(_) | :no_chord }
-  }
+  used = keys_in(score)
+  about_simpler_keys(used)
+    + about_unused_keys(used, accepted)
+    + about_triple_signs(score)
+    + about_ranges(score)
+    + score.parts.filter_map(part => about_missing_music(part) else about_missing_range(part))
+}
 
+// Only `page` warns of miscounted bars, and by the same rule, it does so first.
+pub fn for_page(score: Score, accepted: [Tonality]) -> List<Text> {
+  claim accounts_for_every_note(score, result)
+  claim accounts_for_every_part(score, result)
   claim every part in score.parts {
-    if counts_bars and counts.first_miscounted(pages.lay_out(part.items)) is some(bar) {
+    if counts.first_miscounted(pages.lay_out(part.items)) is some(bar) {
       result.has("{part.title()}, {bar}")
     }
   }
 
-  miscounted = if counts_bars { score.parts.filter_map(about_bar_lengths) } else { [] }
-  miscounted + about_spelling(score, accepted) + about_ranges(score) + about_omissions(score)
+  score.parts.filter_map(about_bar_lengths) + about(score, accepted)
+}
+
+// Silence about a part means that there was music in it to transpose.
+spec fn accounts_for_every_part(score: Score, warnings: [Text]) -> Bool {
+  every part in score.parts {
+    warnings.has("{part.title()} has no music")
+      or any item in part.items { item.symbol is :note(_) | :rest(_) | :chord(_) | :no_chord }
+  }
+}
+
+// Silence about a note means that it can be played.
+spec fn accounts_for_every_note(score: Score, warnings: [Text]) -> Bool {
+  every part in score.parts {
+    every item in part.items {
+      if item.symbol is :note(note) { is_playable_or_mentioned(note.pitch, part, warnings) }
+    }
+  }
 }
 
 spec fn is_playable_or_mentioned(pitch: Pitch, part: Part, warnings: [Text]) -> Bool {
@@ -47,42 +66,6 @@ fn about_bar_lengths(part: Part) -> Text? {
   "{part.title()}, {try counts.first_miscounted(pages.lay_out(part.items))}"
 }
 
-fn about_ranges(score: Score) -> List<Text> {
-  claim every part in score.parts {
-    every flag in ranges.flags(part) { result.has("{part.title()}, {flag}") }
-  }
-
-  score.parts.flat_map(part => ranges.flags(part).map(flag => "{part.title()}, {flag}"))
-}
-
-fn about_omissions(score: Score) -> List<Text> {
-  score.parts.filter_map(part => {
-    if not part.has_music() { return "{part.title()} has no music" }
-    if part.range is not none or not part.items.any(item => item.symbol is :note(_)) { return none }
-    "{part.title()} has no range, so its notes aren't checked"
-  })
-}
-
-fn about_spelling(score: Score, accepted: [Tonality]) -> List<Text> {
-  used = keys_in(score)
-  var warnings = used.filter_map(offer_of_simpler_key)
-  for key in accepted {
-    if not used.has(key) {
-      warnings.push("{key} isn't a simpler equivalent of any key here")
-    }
-  }
-
-  for part in score.parts {
-    for item in part.items {
-      if spellings_in(item.symbol).any(spelling => spelling.sharps.abs() > 2) {
-        warnings.push("line {item.line}: {item.symbol} needs more than a double sharp or flat")
-      }
-    }
-  }
-
-  warnings
-}
-
 fn keys_in(score: Score) -> Set<Tonality> {
   var found = Set<Tonality>()
   for part in score.parts {
@@ -94,15 +77,36 @@ fn keys_in(score: Score) -> Set<Tonality> {
   found
 }
 
-fn offer_of_simpler_key(key: Tonality) -> Text? {
-  simpler = try key.simpler_equivalent()
-  "{describe_signature(key)}, and {describe_signature(simpler)}. To use it, add --accept {simpler}"
+fn about_simpler_keys(used: Set<Tonality>) -> List<Text> {
+  used.filter_map(key => {
+    simpler = try key.simpler_equivalent()
+    signatures = "{describe_signature(key)}, and {describe_signature(simpler)}"
+    "{signatures}. To use it, add --accept {simpler}"
+  })
 }
 
 fn describe_signature(key: Tonality) -> Text {
   sharps = key.signature()
   if sharps < 0 { return "{key} has {sharps.abs().with_noun("flat", "flats")}" }
   "{key} has {sharps.with_noun("sharp", "sharps")}"
+}
+
+fn about_unused_keys(used: Set<Tonality>, accepted: [Tonality]) -> List<Text> {
+  unused = accepted.filter(key => not used.has(key))
+  unused.map(key => "{key} isn't a simpler equivalent of any key here")
+}
+
+fn about_triple_signs(score: Score) -> List<Text> {
+  var warnings = List<Text>()
+  for part in score.parts {
+    for item in part.items {
+      if spellings_in(item.symbol).any(spelling => spelling.sharps.abs() > 2) {
+        warnings.push("line {item.line}: {item.symbol} needs more than a double sharp or flat")
+      }
+    }
+  }
+
+  warnings
 }
 
 fn spellings_in(symbol: Symbol) -> List<Spelling> {
@@ -112,4 +116,21 @@ fn spellings_in(symbol: Symbol) -> List<Spelling> {
     :key(key) => [key.tonic]
     :rest(_) | :no_chord | :time(_) | :barline => []
   }
+}
+
+fn about_ranges(score: Score) -> List<Text> {
+  claim every part in score.parts {
+    every flag in ranges.flags(part) { result.has("{part.title()}, {flag}") }
+  }
+
+  score.parts.flat_map(part => ranges.flags(part).map(flag => "{part.title()}, {flag}"))
+}
+
+fn about_missing_music(part: Part) -> Text? {
+  if part.has_music() { none } else { "{part.title()} has no music" }
+}
+
+fn about_missing_range(part: Part) -> Text? {
+  needs_range = part.range is none and part.items.any(item => item.symbol is :note(_))
+  if needs_range { "{part.title()} has no range, so its notes aren't checked" } else { none }
 }

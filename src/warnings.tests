@@ -6,7 +6,7 @@ import ./tool { with_tool }
 import ./transposition { transpose }
 
 test "a key is offered once for all parts" {
-  expect about_spelling(Legacy.read_score("part A\nkey Abm\npart B\nkey Abm\nkey Gb"), [])
+  expect about(Legacy.read_score("part A\nkey Abm\nr/1\npart B\nkey Abm\nkey Gb\nr/1"), [])
     == ["Abm has 7 flats, and G#m has 5 sharps. To use it, add --accept G#m"]
 }
 
@@ -19,18 +19,19 @@ test "accepting the keys that are offered leaves none with more than six signs" 
   offered = about(transpose(original, interval), [])
     .filter_map(warning => warning.cut_text("add --accept ").1.map(key_of))
 
-  simpler = transpose(original, interval, offered)
-  expect keys_in(simpler).all(key => key.signature().abs() <= 6)
-  expect about_spelling(simpler, offered).all(warning => warning.contains("more than a double"))
+  used = keys_in(transpose(original, interval, offered))
+  expect used.all(key => key.signature().abs() <= 6)
+  expect about_simpler_keys(used).is_empty() and about_unused_keys(used, offered).is_empty()
 }
 
 test "an accepted key that wasn't used is pointed out" {
-  expect about_spelling(Legacy.read_score("part A\nkey Ab"), [key_of("Ab"), key_of("Abm")])
+  expect about(Legacy.read_score("part A\nkey Ab\nr/1"), [key_of("Ab"), key_of("Abm")])
     == ["Abm isn't a simpler equivalent of any key here"]
 }
 
 test "triple signs are pointed out" {
-  expect about_spelling(Legacy.read_score("part A\nkey C\nF##4/4 F###4/4\n[C/Bbbb]"), []) == [
+  score = Legacy.read_score("part A\nkey C\nF##4/4 F###4/4\n[C/Bbbb]\nrange C4 C5")
+  expect about(score, []) == [
     "line 3: F###4/4 needs more than a double sharp or flat",
     "line 4: [C/Bbbb] needs more than a double sharp or flat",
   ]
