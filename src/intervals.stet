@@ -22,6 +22,10 @@ pub fn Interval.reversed(self) -> Interval {
   Interval { letters: -@letters, semitones: -@semitones }
 }
 
+// Returns how many twelves to take from `steps` to bring it between -6 and 6. Both semitones and
+// fifths come round after twelve. Adding 5, and not 6, leaves a tritone or six signs as they are.
+pub fn extra_twelves(steps: Int) -> Int { steps.sign() * ((steps.abs() + 5) / 12) }
+
 // How many semitones a quality adds to the major or perfect interval.
 table adjustment(quality: Str, can_be_perfect: Bool) -> Int? {
   "AA" | _     => 2

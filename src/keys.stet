@@ -63,7 +63,4 @@ pub fn Tonality.simpler_equivalent(self) -> Tonality? {
 
 // Naming a key by the next letter up, as from G# to Ab, takes twelve sharps off its signature. This
 // many such steps leave it with six signs or fewer.
-pub fn Tonality.letters_to_simplest(self) -> Int {
-  signature = @signature()
-  signature.sign() * ((signature.abs() + 5) / 12)
-}
+pub fn Tonality.letters_to_simplest(self) -> Int { intervals.extra_twelves(@signature()) }

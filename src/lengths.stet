@@ -34,7 +34,14 @@ pub fn Length.duration(self) -> Int {
   claim 0 < result < 2 * whole_note
 
   plain = whole_note / @shape.per_whole
-  dotted = plain * [4, 6, 7][@dots] / 4
+
+  // Each dot adds half as much as what stands before it.
+  dotted = match @dots {
+    0 => plain
+    1 => plain + plain / 2
+    2 => plain + plain / 2 + plain / 4
+  }
+
   if @is_triplet { dotted * 2 / 3 } else { dotted }
 }
 

@@ -19,6 +19,9 @@ pub type Sign = change(Change) | chord(Chord) | no_chord
 pub type Sound = note(WrittenNote, Length) | rest(Length) | bar_rest(TimeSignature)
 pub data WrittenNote { note: Note, has_accidental: Bool, ends_tie: Bool }
 
+// MusicXML has no accidental beyond a triple flat or sharp, so Measure.of refuses any other.
+pub type WritableSharps = Int where -3 <= it <= 3
+
 // Why a bar can't be exported.
 pub data Flaw { reason: Text }
 
@@ -70,7 +73,8 @@ pub fn Measure.of(bar: Bar, counted: Count?, edit pending: Change) -> Measure {
       signs.push(:change(change))
     }
 
-    check_spelling(mark.symbol)
+    check_sharps(mark.symbol)
+    check_octave(mark.symbol)
     match mark.symbol {
       :chord(chord) => signs.push(:chord(chord))
       :no_chord => signs.push(:no_chord)
@@ -112,9 +116,9 @@ fn check_key(key: Tonality) {
   fail Flaw { reason: "{key} has more than seven signs. To mend it, add --accept {simpler}" }
 }
 
-fn is_beyond_triple(spelling: Spelling) -> Bool { not -3 <= spelling.sharps <= 3 }
+fn is_beyond_triple(spelling: Spelling) -> Bool { WritableSharps.of(spelling.sharps) is none }
 
-fn check_spelling(symbol: Symbol) {
+fn check_sharps(symbol: Symbol) {
   has_too_many_signs = match symbol {
     :note(note) => is_beyond_triple(note.pitch.spelling)
     :chord(chord) =>
@@ -125,7 +129,10 @@ fn check_spelling(symbol: Symbol) {
   if has_too_many_signs {
     fail Flaw { reason: "{symbol} needs more than a triple sharp or flat" }
   }
+}
 
+// MusicXML's octaves start at 0, and a note list's at -1.
+fn check_octave(symbol: Symbol) {
   if symbol is :note(note) and note.pitch.octave < 0 {
     fail Flaw { reason: "{symbol} is below octave 0" }
   }

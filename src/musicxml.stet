@@ -3,7 +3,7 @@ import codec
 import ./changes { Change }
 import ./exports { Export, ExportedPart }
 import ./lengths { Length }
-import ./measures { Event, Sound, WrittenNote }
+import ./measures { Event, Sound, WritableSharps, WrittenNote }
 import ./pitches { Spelling }
 import ./scores { Chord, Clef }
 
@@ -125,7 +125,8 @@ fn note_xml(written: WrittenNote, length: Length, duration: Str) -> Text {
   var xml = "<pitch>{spelling_xml("", pitch.spelling)}<octave>{pitch.octave}</octave></pitch>"
   xml.add("{duration}{ties_xml("tie", written)}{shape_xml(length)}")
   if written.has_accidental {
-    xml.add("<accidental>{accidentals[pitch.spelling.sharps + 3]}</accidental>")
+    // The note comes from a Measure, so its sharps have been found to be writable.
+    xml.add("<accidental>{accidental_name(pitch.spelling.sharps)}</accidental>")
   }
 
   xml.add(triplet_xml(length))
@@ -134,9 +135,15 @@ fn note_xml(written: WrittenNote, length: Length, duration: Str) -> Text {
   xml
 }
 
-const accidentals = [
-  "triple-flat", "flat-flat", "flat", "natural", "sharp", "double-sharp", "triple-sharp",
-]
+table accidental_name(sharps: WritableSharps) -> Str {
+  -3 => "triple-flat"
+  -2 => "flat-flat"
+  -1 => "flat"
+  0  => "natural"
+  1  => "sharp"
+  2  => "double-sharp"
+  3  => "triple-sharp"
+}
 
 fn ties_xml(tag: Str, written: WrittenNote) -> Text {
   var xml = ""

@@ -97,7 +97,7 @@ pub fn Spelling.interval_to(self, target: Spelling) -> Interval {
   semitones = end.sound() - start.sound()
 
   // Sharps and flats can stretch a few letters past a tritone, as from Eb up to A#.
-  extra_octaves = semitones.sign() * ((semitones.abs() + 5) / 12)
+  extra_octaves = intervals.extra_twelves(semitones)
   Interval { letters: letters - 7 * extra_octaves, semitones: semitones - 12 * extra_octaves }
 }
 
