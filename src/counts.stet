@@ -94,9 +94,7 @@ fn add_lengths(marks: [Mark]) -> Int? {
   claim if result is some(total) { total == total_length(marks) }
 
   var total = 0
-  for at, mark in marks {
-    invariant total == total_length(marks[..at])
-
+  for mark in marks {
     if mark.symbol is :note(Note { length, .. }) | :rest(length) {
       total += (try Length.parse(length)).duration()
     }

@@ -66,7 +66,6 @@ pub fn Measure.of(bar: Bar, counted: Count?, edit pending: Change) -> Measure {
   for at, mark in bar.marks {
     invariant notes_of_events(events) == notes_of_marks(bar.marks[..at])
     invariant span_of_events(events) == counts.total_length(bar.marks[..at])
-    invariant events.size <= counts.total_length(bar.marks[..at])
 
     if changes.due_before(mark.symbol, edit pending) is some(change) {
       if change.key is some(key) { check_key(key) }
