@@ -36,7 +36,6 @@
 - Between a comment's `%` and a `|`, a tab or a no-break space counts as a space.
 
 ### Options and transposing
-- Spacing, line breaks, comments and ranges are written back as they were.
 - If `--up`, `--down`, `--to` or `--bars` is repeated, the last one counts, and the others aren't
   checked.
 - A number in `--bars` may have leading zeros, and may be of any size.
@@ -75,5 +74,5 @@
   that the result doesn't have, triple signs, notes out of range, and last, one for each part that
   has no music, or has notes but no range. Those about parts follow the parts' order.
 - If the warnings can't be written, the exit code is 2, though the music has been printed.
-- A refused export or `--bars` gives one reason, and none of the warnings. A mistake in the note list
-  is reported ahead of a first bar that no part has.
+- A refused export or `--bars` gives one reason, and none of the warnings. A mistake in the note
+  list is reported ahead of a first bar that no part has.

@@ -1,14 +1,50 @@
 # transposer
 
-Transposes every part of an arrangement and keeps its spelling: notes, key changes and chord
-symbols. It replaces legacy/notelist.py, which counts semitones and spells everything with sharps.
-It still calls that module, to read the note list and to compare the two transpositions.
+When a new singer needs a tango in another key, every part of the arrangement has to move. This
+command moves them all, with their key changes and chord symbols, and spells them as a musician
+would. It warns you of each note that ends up outside a singer's or an instrument's range.
+
+It replaces legacy/notelist.py, which counts semitones and spells everything with sharps. It still
+calls that module, to read your music and to check that the two transpositions sound the same.
 
 ## Running it
 
-Building needs Python 3.11 or later and a C compiler. Keep the whole out/ folder together.
+To build it, you need Stet, Python 3.11 or later and a C compiler. Run this in the project's folder,
+and if you move the program afterward, keep the whole out/ folder together.
 
     stet release -o out/transposer
+
+You write the music in a text file, called a note list. This one is examples/phrase.notes, and its
+first note is a quarter note on the B flat above middle C:
+
+    part Voice
+    range A3 E5
+    key Dm
+    time 2/4
+    [Gm] Bb4/4 G4/4 | [A7] A4/4 C#4/4 | [Dm] F4/4 D4/4 |
+
+If your singer needs it in C minor, run:
+
+    out/transposer shift examples/phrase.notes --to Cm
+
+That prints the new note list, and leaves your file alone:
+
+    part Voice
+    range A3 E5
+    key Cm
+    time 2/4
+    [Fm] Ab4/4 F4/4 | [G7] G4/4 B3/4 | [Cm] Eb4/4 C4/4 |
+
+The old module would have written G#4 and D#4 for that Ab4 and Eb4. Your spacing, line breaks,
+comments and ranges are written back as they were. To save the result, add `> new.notes`.
+
+With `--to Am`, the phrase would go too low for this voice, so you'd also get a warning:
+
+    transposer: Voice, bar 2: G#3 is below the range A3 to E5
+
+## Commands and options
+
+There are four commands, which you can try on a longer example with three parts:
 
     out/transposer shift examples/tango.notes --down M2    # writes the new note list
     out/transposer page examples/tango.notes --to Cm       # shows the bars as the players see them
@@ -18,10 +54,10 @@ Building needs Python 3.11 or later and a C compiler. Keep the whole out/ folder
 
 Every command takes a file, or `-` for standard input, and these options:
 
-- `--up INTERVAL` or `--down INTERVAL`, such as `m3`, `M2`, `P5`, `A4` or `d5`.
-- Or `--to KEY`, which takes the file's first key the nearer way, six semitones at most. A tritone
-  goes the way that's spelled as a fourth, so C goes up to F# and down to Gb.
-- `--accept KEY`, once for each simpler key that you'll take. One is offered whenever a key has more
+- `--up INTERVAL` or `--down INTERVAL` moves by an interval, such as `m3`, `M2`, `P5`, `A4` or `d5`.
+- In their place, `--to KEY` takes the file's first key the nearer way, six semitones at most. A
+  tritone goes the way that's spelled as a fourth, so C goes up to F# and down to Gb.
+- `--accept KEY` takes a simpler key, and may be repeated. One is offered whenever a key has more
   than six sharps or flats. In the last example, the refrain is in Db instead of C#.
 
 `compare` begins like this:
@@ -64,8 +100,8 @@ This shows just bars 3 and 4 of each part, and `--bars 3` shows one bar. It begi
 
 - Each part opens with the key in force. One that ends sooner shows the bars that it has, or just
   its name.
-- A note that's tied in from an earlier bar gets an accidental if you'd misread it without one, and
-  that lasts through its bar.
+- A note that's tied in from an earlier bar is a fresh note, since the singer starts there. It gets
+  an accidental if you'd misread it without one, and that lasts through its bar.
 - The whole file is transposed. `--to` goes by its first key, and the warnings cover all of it.
 - Only `page` takes `--bars`. A first bar that no part has is a wrong option, and you're told how
   many bars the longest part has.
@@ -115,7 +151,7 @@ and accidentals. Every such part needs a `time` line.
 - A short first bar is a pickup. The last bar may be short too.
 - The last key and time are written just before the next music, and left out if none follows.
 - The chord symbols before a note or rest share its length evenly. A bar of chord symbols alone gets
-  a whole-bar rest, so in a pickup write the rest yourself, as in `[A7] r/8`.
+  a whole-bar rest, so in a pickup or a short last bar, write the rest yourself, as in `[A7] r/8`.
 
 If a bar can't be exported, nothing is written, and you're told of the earliest in the first part
 that has one:
@@ -133,64 +169,59 @@ These are refused, and so is a note list with no music:
 
 ## How sure it is
 
-The proofs start from the score that the Python reader returns, and stop before anything is written
-as text. So they cover the notes, accidentals and flags that are worked out. That each of them then
-appears in what you read, in the right part and bar, is only tested.
+**No export has yet been opened in a notation program,** so look yours over before you print it.
 
-**Proved:**
-- Every note moves by exactly the interval's semitones, and keeps its length and its tie.
-- Tied notes share one spelling, even across a change to an accepted key.
-- Every note, chord symbol and key is spelled by the interval. Accepting a simpler key respells the
-  sections in that key, and nothing else. A tie belongs to the section that it starts in.
-- Just the keys with more than six signs have a simpler equivalent. It sounds the same and has six
-  or fewer.
-- `--to` a key goes the nearer way, and never by more than six semitones.
-- With no key accepted, `--to` a key opens the score in that key. Going there and back, by key or by
+A proof covers every score, while a test covers only the ones that were tried. The proofs start
+once the Python has read your note list, and stop before anything is written as text. So they cover
+the notes, accidentals and warnings that are worked out. That each of them then appears in what you
+read, in the right part and bar, is only tested.
+
+### What's proved
+
+- **The music moves as you asked.** Every note moves by exactly the interval, and keeps its length
+  and its tie. Notes, chord symbols and keys are spelled by that interval, except in the sections
+  whose simpler key you've accepted. `--to` goes the nearer way. Tied notes always share one
+  spelling.
+- **You can go back.** If you accept no simpler key, then going there and back, by key or by
   interval, gives the score that you started with.
-- When `shift` succeeds, it has printed the transposition that you asked for, and nothing else.
-  `page`, `compare` and `export` work from that same transposition.
-- Without `--bars`, a transposed note gets an accidental just when some player would misread it
-  otherwise. That covers players who carry a tied-over sign through the bar, and those who don't.
-  They see only a key's signature, so a change from Am to C doesn't end the bar's accidentals. They
-  may read the page, or the export, which has only the last of several keys in a row.
-- Cutting a part into bars loses no note. Keys and times alone make no bar, unless the part has no
-  music.
-- `--bars` takes from a part just the notes, rests and chord symbols of those bars, in order. You're
-  told that it starts after the end just when no part has the first bar that you asked for.
-- A part's list of flags has each note that's outside its range, on the right side, and no other.
-- Each note is within its part's range, or a warning names that part and pitch, or says that the
-  part has no range. A run only succeeds once its warnings have been written to standard error.
-- Each part has a note, a rest or a chord symbol, or a warning says that it has no music.
-- Counting a part's bars gives a warning just when one that can be counted is too long, or too short
-  and neither first nor last. The warning is about the earliest.
-- No music is printed from a note list in which `page` would print two parts' names alike.
-- An export has the parts that have music, in order. Each bar has just the notes of that bar of the
-  page, in order, with the same spellings, lengths, ties and accidentals.
+- **The accidentals are just those that are needed.** Without `--bars`, a transposed note gets one
+  just when a player of the page or the export would otherwise misread it. That covers players who
+  carry a tied-over sign through the bar, and those who don't.
+- **Trouble doesn't pass in silence.** Every note outside its part's range is flagged, and no other.
+  You're warned of each such pitch, and of each part that has no music, or has notes but no range.
+  A run only succeeds once its warnings have been written.
+- **No note is lost.** Cutting a part into bars keeps all its music, and `--bars` takes just the
+  music of the bars that you name. Each exported bar has just the notes of that bar of the page, in
+  order, with the same spellings, lengths, ties and accidentals.
+- **Miscounted bars are found.** A part's count gives a warning just when a bar that can be counted
+  is too long, or too short and neither first nor last. The warning is about the earliest.
 
-**Checked on every run:** each note, chord symbol and key sounds the same as in the old
-transposition. It's proved that otherwise no music is printed, and the exit code is 3.
+### What's checked each time
 
-**Checked on every export:** the lengths of the bars. It's proved that a score which passes has each
-bar start at the same moment in every part, that no bar is longer than its time, and that only the
-first and last can be shorter. Which time is in force, and how long each length lasts, are only
-tested.
+Every run checks that each note, chord symbol and key sounds the same as in the old transposition.
+It's proved that otherwise no music is printed, and the exit code is 3.
 
-**Only tested:**
-- The Python, with its refusals of `% |` and `[Bmb]`, and that a correct note list isn't refused.
-- That the kind of line break changes nothing, and the line numbers in messages.
-- Opening the file, reading the options, and what names such as `m3` and `F#m` mean.
-- Writing symbols and pages as text, and so the trip there and back through a file.
-- Where a page's bars end, and the bar numbers on pages and flags.
-- The warnings' wording and order, and that none is needless. Also that a pitch is warned of every
-  time that it's out of range, and not just once in its part.
-- A passage's opening key, accidentals and barlines, and the length that its refusal gives. Passages
-  are compared with the full page, and played by a model of a sight-reader.
-- The warnings about keys and triple signs.
-- That `page` is the command that warns of bar lengths, which bars it can count, the time and length
-  that it finds for each, and the difference that it reports.
-- The old version's page, the counts of accidentals, and the rest of what `compare` says.
-- An export's rests, chord symbols, keys and times, and its text as XML, which are compared with a
-  plain model's. So are which parts have music, its other refusals, the bar that they name, and
-  that it refuses nothing else.
-- That `page`, with or without `--bars`, and `compare` show every part, and drop only the times from
-  the bars that they show.
+Every export checks the lengths of its bars. It's proved that in a score which passes, each bar
+starts at the same moment in every part, no bar is longer than its time, and only the first and
+last can be shorter.
+
+### What's only tested
+
+- **Reading is only tested.** That means opening the file and all of the Python: what it takes and
+  refuses, the kinds of line break, and the line numbers in messages. It also means reading the
+  options, and what names such as `m3` and `F#m` stand for.
+- **Writing is only tested,** and so the trip there and back through a file is too. Tests also check
+  that `page` and `compare` show every part, and leave only the times out of the bars that they show.
+- **The bars rest partly on tests.** No proof says where a bar ends, which number it's shown with,
+  which time is in force, or which lengths are known and how long each lasts. So none says which bars
+  can be counted, or that a message is right about how far off a bar is.
+- **Much about the warnings is only tested.** That includes their wording and order, that none is
+  needless, and that a pitch is warned of every time that it's out of range. It also includes the
+  warnings about keys and triple signs, and that `page` is the command that warns of bar lengths.
+- **A passage's opening key, accidentals and barlines are only tested,** against the full page and a
+  model of a sight-reader. So is the number of bars that a refused `--bars` gives.
+- **What `compare` reports is only tested,** including the old version's bars and the counts of
+  accidentals.
+- **The rest of an export is only tested,** against a plain model. That covers which parts it has,
+  its rests, chord symbols, keys and times, and its XML. It also covers its other refusals, the bars
+  that they name, and that it refuses nothing else.

@@ -4,6 +4,16 @@ set -eu
 project="$(dirname "$0")/.."
 cp "$project/examples/tango.notes" tango
 
+# This is README.md's first example.
+"$PROGRAM" shift "$project/examples/phrase.notes" --to Cm > new 2>&1
+diff - new <<'END'
+part Voice
+range A3 E5
+key Cm
+time 2/4
+[Fm] Ab4/4 F4/4 | [G7] G4/4 B3/4 | [Cm] Eb4/4 C4/4 |
+END
+
 "$PROGRAM" shift tango --up m3 > new
 grep -qF '[Gm7b5/Bb] Bb2/4 [C7] C3/4' new
 
