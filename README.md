@@ -178,18 +178,18 @@ read, in the right part and bar, is only tested.
 
 ### What's proved
 
-- **The music moves as you asked.** Every note moves by exactly the interval, and keeps its length
-  and its tie. Notes, chord symbols and keys are spelled by that interval, except in the sections
-  whose simpler key you've accepted. `--to` goes the nearer way. Tied notes always share one
-  spelling.
+- **The music moves as you asked.** Every note moves by exactly the interval's semitones, and keeps
+  its length and its tie. Notes, chord symbols and keys are spelled by that interval, except in the
+  sections whose simpler key you've accepted. `--to` goes the nearer way. Tied notes always share
+  one spelling.
 - **You can go back.** If you accept no simpler key, then going there and back, by key or by
   interval, gives the score that you started with.
 - **The accidentals are just those that are needed.** Without `--bars`, a transposed note gets one
   just when a player of the page or the export would otherwise misread it. That covers players who
   carry a tied-over sign through the bar, and those who don't.
 - **Trouble doesn't pass in silence.** Every note outside its part's range is flagged, and no other.
-  You're warned of each such pitch, and of each part that has no music, or has notes but no range.
-  A run only succeeds once its warnings have been written.
+  You're warned of each such pitch, and of each part that has no music, or has notes but no range. A
+  run only succeeds once its warnings have been written.
 - **No note is lost.** Cutting a part into bars keeps all its music, and `--bars` takes just the
   music of the bars that you name. Each exported bar has just the notes of that bar of the page, in
   order, with the same spellings, lengths, ties and accidentals.
@@ -211,10 +211,11 @@ last can be shorter.
   refuses, the kinds of line break, and the line numbers in messages. It also means reading the
   options, and what names such as `m3` and `F#m` stand for.
 - **Writing is only tested,** and so the trip there and back through a file is too. Tests also check
-  that `page` and `compare` show every part, and leave only the times out of the bars that they show.
+  that `page` and `compare` show every part, and leave only the times out of the bars that they
+  show.
 - **The bars rest partly on tests.** No proof says where a bar ends, which number it's shown with,
-  which time is in force, or which lengths are known and how long each lasts. So none says which bars
-  can be counted, or that a message is right about how far off a bar is.
+  which time is in force, or which lengths are known and how long each lasts. So none says which
+  bars can be counted, or that a message is right about how far off a bar is.
 - **Much about the warnings is only tested.** That includes their wording and order, that none is
   needless, and that a pitch is warned of every time that it's out of range. It also includes the
   warnings about keys and triple signs, and that `page` is the command that warns of bar lengths.
